@@ -1,0 +1,30 @@
+// Helpers for the tests that run the real server beside an empty database, on a simulated network
+// and clock. The clock starts on 2027-03-01.
+import json
+import keys { FakeKeys }
+import server/db { Schema }
+import server/scenarios { TestClient, as_user }
+import server/test_db
+import ./database
+import ./main as server
+
+const farmer_token: Str = "the farmer's token for tests"
+
+// The test database accepts any client, so its password is empty.
+pub fn fake_keys() -> FakeKeys {
+  FakeKeys.with_keys([("DATABASE_URL", "".bytes), ("FARMER_TOKEN", farmer_token.bytes)])
+}
+
+pub fn with_server(scene: fn()) { test_db.run(server.main, database.Migrations.steps, scene) }
+
+fn with_token(name: Str, token: Str) -> TestClient {
+  as_user(name).with_header("authorization", "Bearer {token}")
+}
+
+pub fn farmer() -> TestClient { with_token("farmer", farmer_token) }
+
+pub fn hire(name: Str, role: Str) -> TestClient {
+  body = json.object().put("name", name).put("role", role).finish()
+  id = farmer().post("/accounts", body).int_at("id")
+  with_token(name, farmer().post("/accounts/{id}/token", "").text_at("token"))
+}
