@@ -2,13 +2,15 @@
 // functions, so a handler can't forget a role. Everyone works for the one farm, and may read all of
 // its hay records.
 
+import error
 import json { Json }
 import keys
 import sql { Row }
 import server/auth
-import server/http { Staff }
+import server/http { SignedIn, Staff }
 import server/row_ids { Id }
 import server/tables
+import server/verbs
 
 // ## Callers
 
@@ -17,7 +19,23 @@ pub type Role = hand | adviser | farmer
 pub Role is Json
 pub Role is Row
 
+pub type Reader = SignedIn<Text>
 pub type Farmer = Staff<Text>
+
+// A hand, or the farmer doing a hand's work.
+pub check Hand { pub readonly account_id: Int }
+
+pub Hand is verbs.Caller<Text> {
+  checks = ["hand or farmer"]
+  fn admit(take by: SignedIn<Text>, _given: (), edit _tx: verbs.NoDatabase) -> Hand {
+    if not may_work_as(by, :hand) { fail error.forbidden() }
+    Hand { account_id: by.id.to_int() else panic("sign_in gives an account's id") }
+  }
+}
+
+fn may_work_as(caller: SignedIn<Text>, role: Role) -> Bool {
+  caller.role == Int(role) or caller.role == Int(Role.farmer)
+}
 
 // The first migration adds this account, which is a farmer's.
 const first_farmer_id: Str = "1"
@@ -57,3 +75,25 @@ pub Accounts is row_ids.Table {
 pub fn accounts(farmer: Farmer) -> sql.Writable<Accounts, sql.Everyone> {
   Accounts.whole().for_staff(farmer)
 }
+
+pub type Places {}
+Places is tables.Shared { name = "place" }
+
+pub Places is row_ids.Table {
+  Key = Int
+  fn column() -> row_ids.Column { Places.whole().ids_in("id") }
+}
+
+pub fn places(_: Reader) -> sql.Rows<Places> { Places.rows().read_only() }
+pub fn places_for_hand(_: Hand) -> sql.Writable<Places, sql.Everyone> { Places.rows() }
+
+pub type Cuttings {}
+Cuttings is tables.Shared { name = "cutting" }
+
+pub Cuttings is row_ids.Table {
+  Key = Int
+  fn column() -> row_ids.Column { Cuttings.whole().ids_in("id") }
+}
+
+pub fn cuttings(_: Reader) -> sql.Rows<Cuttings> { Cuttings.rows().read_only() }
+pub fn cuttings_for_hand(_: Hand) -> sql.Writable<Cuttings, sql.Everyone> { Cuttings.rows() }

@@ -3,7 +3,7 @@ import server/scenarios { anonymous }
 import ./scene { farmer, hire, with_server }
 
 with scenarios
-with Keys, keys.KeyChecks = scene.fake_keys()
+with keys.Keys, keys.KeyChecks = scene.fake_keys()
 
 test "only the farmer manages accounts" {
   with_server(() => {

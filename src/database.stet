@@ -23,5 +23,24 @@ pub Migrations is db.Schema {
         insert into account (name, role) values ('farmer', 'farmer')
         """,
     ),
+    db.step(
+      "create_place",
+      """
+        create table place (
+          id bigserial primary key,
+          name text not null unique,
+          cover text not null check (cover in ('shed', 'tarp', 'open')))
+        """,
+    ),
+    db.step(
+      "create_cutting",
+      """
+        create table cutting (
+          id bigserial primary key,
+          name text not null unique,
+          baled_on date not null,
+          bale_lb integer not null check (bale_lb > 0))
+        """,
+    ),
   ]
 }

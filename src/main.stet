@@ -11,10 +11,14 @@ import server/db { Db, Tx }
 import server/http
 import ./access { Role }
 import ./accounts
+import ./cuttings
 import ./database
+import ./places
 
 fn add_routes(edit router: http.Router<Text>) {
   accounts.add_routes(edit router)
+  places.add_routes(edit router)
+  cuttings.add_routes(edit router)
   router.health("/healthz", () => true)
 }
 

@@ -28,3 +28,15 @@ pub fn hire(name: Str, role: Str) -> TestClient {
   id = farmer().post("/accounts", body).int_at("id")
   with_token(name, farmer().post("/accounts/{id}/token", "").text_at("token"))
 }
+
+pub fn add_place(name: Str, cover: Str) -> Int {
+  farmer()
+    .post("/places", json.object().put("name", name).put("cover", cover).finish())
+    .int_at("id")
+}
+
+// Its bales weigh 1,000 lb.
+pub fn add_cutting(name: Str, baled_on: Str) -> Int {
+  body = json.object().put("name", name).put("baled_on", baled_on).put("bale_lb", 1_000).finish()
+  farmer().post("/cuttings", body).int_at("id")
+}
