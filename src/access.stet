@@ -33,6 +33,17 @@ pub Hand is verbs.Caller<Text> {
   }
 }
 
+// The adviser, or the farmer doing the adviser's work.
+pub check Adviser { pub readonly reader: Reader }
+
+pub Adviser is verbs.Caller<Text> {
+  checks = ["adviser or farmer"]
+  fn admit(take by: SignedIn<Text>, _given: (), edit _tx: verbs.NoDatabase) -> Adviser {
+    if not may_work_as(by, :adviser) { fail error.forbidden() }
+    Adviser { reader: by }
+  }
+}
+
 fn may_work_as(caller: SignedIn<Text>, role: Role) -> Bool {
   caller.role == Int(role) or caller.role == Int(Role.farmer)
 }
@@ -97,3 +108,12 @@ pub Cuttings is row_ids.Table {
 
 pub fn cuttings(_: Reader) -> sql.Rows<Cuttings> { Cuttings.rows().read_only() }
 pub fn cuttings_for_hand(_: Hand) -> sql.Writable<Cuttings, sql.Everyone> { Cuttings.rows() }
+
+pub type FeedTests {}
+FeedTests is tables.Shared { name = "feed_test" }
+
+pub fn feed_tests(_: Reader) -> sql.Rows<FeedTests> { FeedTests.rows().read_only() }
+
+pub fn feed_tests_for_adviser(_: Adviser) -> sql.Writable<FeedTests, sql.Everyone> {
+  FeedTests.rows()
+}

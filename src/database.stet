@@ -42,5 +42,18 @@ pub Migrations is db.Schema {
           bale_lb integer not null check (bale_lb > 0))
         """,
     ),
+    db.step(
+      "create_feed_test",
+      """
+        create table feed_test (
+          id bigserial primary key,
+          cutting_id bigint not null references cutting,
+          sampled_on date not null,
+          dry_matter_percent numeric(4, 1) not null check (dry_matter_percent between 0 and 100),
+          tdn_percent numeric(4, 1) not null check (tdn_percent between 0 and 100),
+          protein_percent numeric(4, 1) not null check (protein_percent between 0 and 100));
+        create index feed_test_by_cutting on feed_test (cutting_id, sampled_on, id)
+        """,
+    ),
   ]
 }

@@ -13,12 +13,14 @@ import ./access { Role }
 import ./accounts
 import ./cuttings
 import ./database
+import ./feed_tests
 import ./places
 
 fn add_routes(edit router: http.Router<Text>) {
   accounts.add_routes(edit router)
   places.add_routes(edit router)
   cuttings.add_routes(edit router)
+  feed_tests.add_routes(edit router)
   router.health("/healthz", () => true)
 }
 

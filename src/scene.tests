@@ -3,7 +3,7 @@
 import json
 import keys { FakeKeys }
 import server/db { Schema }
-import server/scenarios { TestClient, as_user }
+import server/scenarios { Reply, TestClient, as_user }
 import server/test_db
 import ./database
 import ./main as server
@@ -39,4 +39,15 @@ pub fn add_place(name: Str, cover: Str) -> Int {
 pub fn add_cutting(name: Str, baled_on: Str) -> Int {
   body = json.object().put("name", name).put("baled_on", baled_on).put("bale_lb", 1_000).finish()
   farmer().post("/cuttings", body).int_at("id")
+}
+
+// It finds 80% dry matter, so a sound bale of `add_cutting`'s has 800 lb.
+pub fn add_feed_test(cutting_id: Int, sampled_on: Str, tdn: Int, protein: Int) -> Reply {
+  body = json.object()
+    .put("sampled_on", sampled_on)
+    .put("dry_matter_percent", 80)
+    .put("tdn_percent", tdn)
+    .put("protein_percent", protein)
+    .finish()
+  farmer().post("/cuttings/{cutting_id}/tests", body)
 }

@@ -1,0 +1,35 @@
+// What a bale is worth as feed. Amounts are whole pounds, rounded down.
+import json { Json }
+import sql { Row }
+import ./weathering { Share }
+
+pub type Percent = Decimal(1) where 0 <= it <= 100
+
+// Energy, as total digestible nutrients (TDN), and crude protein. Both are shares of dry matter.
+pub data Quality is Json, Row { tdn_percent: Percent, protein_percent: Percent }
+
+// What a feed test found.
+pub data Analysis is Row { dry_matter_percent: Percent, quality: Quality }
+
+pub data Nourishment is Json { dry_matter_lb: Int, tdn_lb: Int, protein_lb: Int }
+
+pub fn Quality.meets(self, least: Quality) -> Bool {
+  claim result
+    == (not (@tdn_percent < least.tdn_percent or @protein_percent < least.protein_percent))
+
+  @tdn_percent >= least.tdn_percent and @protein_percent >= least.protein_percent
+}
+
+fn part_of(pounds: Size, percent: Percent) -> Size { pounds * percent.units / 1_000 }
+
+// The dry matter of one bale, before any of it has spoiled.
+pub fn Analysis.dry_matter(self, bale_lb: u16) -> u16 { u16(part_of(bale_lb, @dry_matter_percent)) }
+
+pub fn Analysis.nourishment(self, bales: Size, bale_lb: u16, spoiled: Share) -> Nourishment {
+  dry_matter_lb = bales * weathering.sound_part(@dry_matter(bale_lb), spoiled)
+  Nourishment {
+    dry_matter_lb,
+    tdn_lb: part_of(dry_matter_lb, @quality.tdn_percent),
+    protein_lb: part_of(dry_matter_lb, @quality.protein_percent),
+  }
+}
