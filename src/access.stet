@@ -117,3 +117,23 @@ pub fn feed_tests(_: Reader) -> sql.Rows<FeedTests> { FeedTests.rows().read_only
 pub fn feed_tests_for_adviser(_: Adviser) -> sql.Writable<FeedTests, sql.Everyone> {
   FeedTests.rows()
 }
+
+pub type Herds {}
+Herds is tables.Shared { name = "herd" }
+
+pub Herds is row_ids.Table {
+  Key = Int
+  fn column() -> row_ids.Column { Herds.whole().ids_in("id") }
+}
+
+// A herd that has left the farm keeps its row, since its feedings are on record.
+fn herds_on_farm() -> sql.Writable<Herds, sql.Everyone> { Herds.rows().where("not is_gone") }
+
+pub fn herds(_: Reader) -> sql.Rows<Herds> { herds_on_farm().read_only() }
+pub fn herds_for_adviser(_: Adviser) -> sql.Writable<Herds, sql.Everyone> { herds_on_farm() }
+
+pub type Needs {}
+Needs is tables.Shared { name = "need" }
+
+pub fn needs(_: Reader) -> sql.Rows<Needs> { Needs.rows().read_only() }
+pub fn needs_for_adviser(_: Adviser) -> sql.Writable<Needs, sql.Everyone> { Needs.rows() }

@@ -55,5 +55,24 @@ pub Migrations is db.Schema {
         create index feed_test_by_cutting on feed_test (cutting_id, sampled_on, id)
         """,
     ),
+    db.step(
+      "create_herd",
+      """
+        create table herd (
+          id bigserial primary key,
+          name text not null,
+          is_gone boolean not null default false);
+        create unique index herd_by_name on herd (name) where not is_gone;
+        create table need (
+          herd_id bigint not null references herd,
+          month text not null,
+          stage text not null check (stage in ('maintenance', 'growing', 'nursing', 'near_calving')),
+          head integer not null check (head >= 0),
+          daily_lb_per_head numeric(4, 1) not null check (daily_lb_per_head > 0),
+          min_tdn_percent numeric(4, 1) not null check (min_tdn_percent between 0 and 100),
+          min_protein_percent numeric(4, 1) not null check (min_protein_percent between 0 and 100),
+          primary key (herd_id, month))
+        """,
+    ),
   ]
 }

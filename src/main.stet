@@ -14,6 +14,7 @@ import ./accounts
 import ./cuttings
 import ./database
 import ./feed_tests
+import ./herds
 import ./places
 
 fn add_routes(edit router: http.Router<Text>) {
@@ -21,6 +22,7 @@ fn add_routes(edit router: http.Router<Text>) {
   places.add_routes(edit router)
   cuttings.add_routes(edit router)
   feed_tests.add_routes(edit router)
+  herds.add_routes(edit router)
   router.health("/healthz", () => true)
 }
 

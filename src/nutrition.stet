@@ -1,4 +1,4 @@
-// What a bale is worth as feed. Amounts are whole pounds, rounded down.
+// What a bale is worth as feed, and who needs it most. Amounts are whole pounds, rounded down.
 import json { Json }
 import sql { Row }
 import ./weathering { Share }
@@ -12,6 +12,11 @@ pub data Quality is Json, Row { tdn_percent: Percent, protein_percent: Percent }
 pub data Analysis is Row { dry_matter_percent: Percent, quality: Quality }
 
 pub data Nourishment is Json { dry_matter_lb: Int, tdn_lb: Int, protein_lb: Int }
+
+// From the animals that can best stand poor feed, to those that need good feed most.
+pub type Stage = maintenance | growing | nursing | near_calving
+pub Stage is Json
+pub Stage is Row
 
 pub fn Quality.meets(self, least: Quality) -> Bool {
   claim result

@@ -51,3 +51,19 @@ pub fn add_feed_test(cutting_id: Int, sampled_on: Str, tdn: Int, protein: Int) -
     .finish()
   farmer().post("/cuttings/{cutting_id}/tests", body)
 }
+
+pub fn add_herd(name: Str) -> Int {
+  farmer().post("/herds", json.object().put("name", name).finish()).int_at("id")
+}
+
+// Each animal eats 25 lb a day, which has to be 7% protein.
+pub fn set_need(herd_id: Int, month: Str, stage: Str, head: Int, min_tdn: Int) -> Reply {
+  body = json.object()
+    .put("stage", stage)
+    .put("head", head)
+    .put("daily_lb_per_head", 25)
+    .put("min_tdn_percent", min_tdn)
+    .put("min_protein_percent", 7)
+    .finish()
+  farmer().put("/herds/{herd_id}/needs/{month}", body)
+}
