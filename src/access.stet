@@ -23,13 +23,14 @@ pub type Reader = SignedIn<Text>
 pub type Farmer = Staff<Text>
 
 // A hand, or the farmer doing a hand's work.
-pub check Hand { pub readonly account_id: Int }
+pub check Hand { pub readonly reader: Reader, pub readonly account_id: Int }
 
 pub Hand is verbs.Caller<Text> {
   checks = ["hand or farmer"]
   fn admit(take by: SignedIn<Text>, _given: (), edit _tx: verbs.NoDatabase) -> Hand {
     if not may_work_as(by, :hand) { fail error.forbidden() }
-    Hand { account_id: by.id.to_int() else panic("sign_in gives an account's id") }
+    account_id = by.id.to_int() else panic("sign_in gives an account's id")
+    Hand { reader: by, account_id }
   }
 }
 
@@ -137,3 +138,15 @@ Needs is tables.Shared { name = "need" }
 
 pub fn needs(_: Reader) -> sql.Rows<Needs> { Needs.rows().read_only() }
 pub fn needs_for_adviser(_: Adviser) -> sql.Writable<Needs, sql.Everyone> { Needs.rows() }
+
+pub type Stacks {}
+Stacks is tables.Shared { name = "stack" }
+
+pub fn stacks(_: Reader) -> sql.Rows<Stacks> { Stacks.rows().read_only() }
+pub fn stacks_for_hand(_: Hand) -> sql.Writable<Stacks, sql.Everyone> { Stacks.rows() }
+
+pub type Entries {}
+Entries is tables.Shared { name = "entry" }
+
+pub fn entries(_: Reader) -> sql.Rows<Entries> { Entries.rows().read_only() }
+pub fn entries_for_hand(_: Hand) -> sql.Writable<Entries, sql.Everyone> { Entries.rows() }

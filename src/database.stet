@@ -1,5 +1,6 @@
 // The tables, and the rules that the database itself keeps.
 import server/db
+import server/db_rules
 import server/idempotency_sql
 
 pub type Migrations {}
@@ -73,6 +74,47 @@ pub Migrations is db.Schema {
           min_protein_percent numeric(4, 1) not null check (min_protein_percent between 0 and 100),
           primary key (herd_id, month))
         """,
+    ),
+    db.step(
+      "create_stack",
+      """
+        create table stack (
+          id bigserial primary key,
+          cutting_id bigint not null references cutting,
+          place_id bigint not null references place,
+          row_number integer not null check (row_number >= 1),
+          cover text not null check (cover in ('shed', 'tarp', 'open')),
+          since date not null,
+          spoiled_before integer not null check (spoiled_before between 0 and 100000),
+          bales integer not null check (bales >= 0));
+        create index stack_with_hay on stack (id) where bales > 0;
+        create table entry (
+          id bigserial primary key,
+          kind text not null check (kind in ('stacked', 'moved', 'fed', 'sold', 'discarded')),
+          day date not null,
+          bales integer not null check (bales > 0),
+          from_stack bigint references stack check ((from_stack is null) = (kind = 'stacked')),
+          to_stack bigint unique references stack
+            check ((to_stack is not null) = (kind in ('stacked', 'moved'))),
+          herd_id bigint references herd check ((herd_id is not null) = (kind = 'fed')),
+          recorded_by bigint not null references account,
+          undone_by bigint references account);
+        create index entry_by_source on entry (from_stack)
+        """,
+    ),
+    db_rules.always(
+      "stack_agrees_with_entries",
+      "stack",
+      """
+        bales =
+          (select coalesce(sum(bales), 0) from entry where to_stack = stack.id and undone_by is null)
+          - (select coalesce(sum(bales), 0) from entry where from_stack = stack.id and undone_by is null)
+        """,
+    ),
+    db_rules.on_update(
+      "stack_keeps_its_weathering",
+      "stack",
+      "new.cover = old.cover and new.since = old.since and new.spoiled_before = old.spoiled_before",
     ),
   ]
 }

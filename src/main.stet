@@ -13,9 +13,11 @@ import ./access { Role }
 import ./accounts
 import ./cuttings
 import ./database
+import ./entries
 import ./feed_tests
 import ./herds
 import ./places
+import ./stacks
 
 fn add_routes(edit router: http.Router<Text>) {
   accounts.add_routes(edit router)
@@ -23,6 +25,8 @@ fn add_routes(edit router: http.Router<Text>) {
   cuttings.add_routes(edit router)
   feed_tests.add_routes(edit router)
   herds.add_routes(edit router)
+  stacks.add_routes(edit router)
+  entries.add_routes(edit router)
   router.health("/healthz", () => true)
 }
 

@@ -67,3 +67,15 @@ pub fn set_need(herd_id: Int, month: Str, stage: Str, head: Int, min_tdn: Int) -
     .finish()
   farmer().put("/herds/{herd_id}/needs/{month}", body)
 }
+
+// Returns the new stack's id.
+pub fn add_stack(cutting_id: Int, place_id: Int, row: Int, bales: Int, day: Str) -> Int {
+  body = json.object()
+    .put("cutting_id", cutting_id)
+    .put("place_id", place_id)
+    .put("row", row)
+    .put("bales", bales)
+    .put("day", day)
+    .finish()
+  farmer().post("/stacks", body).int_at("to_stack")
+}

@@ -8,6 +8,9 @@ import time { DayNumber }
 pub const whole_bale = 100_000
 pub type Share = Int where 0 <= it <= whole_bale
 
+pub type SharePercent = Decimal(3)
+pub fn as_percent(share: Share) -> SharePercent { SharePercent.units(share) }
+
 pub table Cover | daily_loss: Share {
   shed          | 15
   tarp          | 40

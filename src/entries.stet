@@ -1,0 +1,115 @@
+// What the hands record. Each entry changes its stacks' counts in the same transaction, and the
+// database refuses a commit in which the two disagree.
+import error
+import json { Json }
+import sql { Row }
+import time { Date }
+import server/db { Page, Tx }
+import server/http { Created }
+import server/row
+import server/verbs { Verbs }
+import ./access { Hand, Reader }
+import ./calendar
+import ./cuttings { Cutting }
+import ./fields { Day, Paging }
+import ./hay { Bales }
+import ./places { Place }
+import ./weathering { Cover, Exposure }
+
+pub fn add_routes(edit router: http.Router<Text>) {
+  router.read("GET /entries", list_entries)
+  router.change("POST /stacks", stack_bales)
+}
+
+// A plan's work grows with the number of stacks that have hay in them.
+const max_stacks = 1_000
+
+type Kind = stacked | moved | fed | sold | discarded
+Kind is Json
+Kind is Row
+
+data Entry is Json, Row {
+  id: Int,
+  kind: Kind,
+  day: Date,
+  bales: Int,
+  from_stack: Int?,
+  to_stack: Int?,
+  herd_id: Int?,
+  recorded_by: Int,
+  undone_by: Int?,
+}
+
+fn list_entries(reader: Reader, paging: Paging) -> Page<Entry> {
+  db.page<Entry>(access.entries(reader), "id desc", paging.page())
+}
+
+type SomeBales = Bales where it >= 1, "must be 1 to 100000"
+type RowNumber = Int where 1 <= it <= 1_000
+
+// `cover` is for a stack whose cover isn't its place's, as when one row of several has a tarp.
+data Stacking is Json {
+  cutting_id: Int,
+  place_id: Int,
+  row: RowNumber = 1,
+  cover: Cover? = none,
+  bales: SomeBales,
+  day: Day,
+}
+
+fn stack_bales(hand: Hand, edit tx: Tx, new: Stacking) -> Created<Entry> {
+  cutting = error.found(tx.find<Cutting>(access.cuttings(hand.reader), new.cutting_id))
+  place = error.found(tx.find<Place>(access.places(hand.reader), new.place_id))
+  calendar.refuse_future("day", new.day)
+  if new.day < cutting.baled_on { fail error.conflict("the hay wasn't baled by that day") }
+
+  cover = new.cover else place.cover
+  exposure = weathering.in_field(cutting.baled_on.day_number()).moved(cover, new.day.day_number())
+  spot = hay.Spot { place_id: new.place_id, row: new.row }
+  to_stack = add_stack(edit tx, hand, new.cutting_id, spot, exposure, new.bales)
+  record(edit tx, hand, :stacked, new.day, new.bales, to_stack: to_stack)
+}
+
+fn add_stack(
+  edit tx: Tx,
+  hand: Hand,
+  cutting_id: Int,
+  spot: hay.Spot,
+  exposure: Exposure,
+  bales: Bales,
+) -> Int {
+  id = row.required(tx.execute_one<Int>("""
+    insert into {access.stacks_for_hand(hand)}
+      (cutting_id, place_id, row_number, cover, since, spoiled_before, bales)
+    values ({cutting_id}, {spot.place_id}, {spot.row}, {exposure.cover},
+      {Date.from_day_number(exposure.since)}, {exposure.spoiled_before}, {bales})
+    returning id
+    """))
+  check_quota(edit tx, hand)
+  id
+}
+
+fn check_quota(edit tx: Tx, hand: Hand) {
+  count = tx.one<Int>("select count(*) from {access.stacks(hand.reader)} where bales > 0")
+  if row.required(count) > max_stacks {
+    fail error.conflict("a farm can have {max_stacks} stacks at once", code: "too_many_stacks")
+  }
+}
+
+fn record(
+  edit tx: Tx,
+  hand: Hand,
+  kind: Kind,
+  day: Date,
+  bales: Bales,
+  from_stack: Int? = none,
+  to_stack: Int? = none,
+  herd_id: Int? = none,
+) -> Created<Entry> {
+  Created(row.required(tx.execute_one<Entry>("""
+    insert into {access.entries_for_hand(hand)}
+      (kind, day, bales, from_stack, to_stack, herd_id, recorded_by)
+    values ({kind}, {day}, {bales}, {from_stack}, {to_stack}, {herd_id}, {hand.account_id})
+    returning *
+    """)))
+}
