@@ -29,9 +29,15 @@ pub Hand is verbs.Caller<Text> {
   checks = ["hand or farmer"]
   fn admit(take by: SignedIn<Text>, _given: (), edit _tx: verbs.NoDatabase) -> Hand {
     if not may_work_as(by, :hand) { fail error.forbidden() }
-    account_id = by.id.to_int() else panic("sign_in gives an account's id")
-    Hand { reader: by, account_id }
+    hand_of(by)
   }
+}
+
+pub fn as_hand(farmer: Farmer) -> Hand { hand_of(http.caller_of_staff(farmer)) }
+
+fn hand_of(take caller: SignedIn<Text>) -> Hand {
+  account_id = caller.id.to_int() else panic("sign_in gives an account's id")
+  Hand { reader: caller, account_id }
 }
 
 // The adviser, or the farmer doing the adviser's work.

@@ -8,17 +8,23 @@ import server/db { Page, Tx }
 import server/http { Created }
 import server/row
 import server/verbs { Verbs }
-import ./access { Hand, Reader }
+import ./access { Farmer, Hand, Reader }
 import ./calendar
 import ./cuttings { Cutting }
 import ./fields { Day, Paging }
 import ./hay { Bales }
+import ./herds { Herd }
 import ./places { Place }
+import ./stacks { Stored }
 import ./weathering { Cover, Exposure }
 
 pub fn add_routes(edit router: http.Router<Text>) {
   router.read("GET /entries", list_entries)
   router.change("POST /stacks", stack_bales)
+  router.change("POST /stacks/:id/move", move_bales)
+  router.change("POST /stacks/:id/feed", feed_bales)
+  router.change("POST /stacks/:id/sell", sell_bales)
+  router.change("POST /stacks/:id/discard", discard_bales)
 }
 
 // A plan's work grows with the number of stacks that have hay in them.
@@ -68,6 +74,66 @@ fn stack_bales(hand: Hand, edit tx: Tx, new: Stacking) -> Created<Entry> {
   spot = hay.Spot { place_id: new.place_id, row: new.row }
   to_stack = add_stack(edit tx, hand, new.cutting_id, spot, exposure, new.bales)
   record(edit tx, hand, :stacked, new.day, new.bales, to_stack: to_stack)
+}
+
+// In these a `day` that's left out is today.
+data Moving is Json {
+  place_id: Int,
+  row: RowNumber = 1,
+  cover: Cover? = none,
+  bales: SomeBales,
+  day: Day? = none,
+}
+
+data Feeding is Json { herd_id: Int, bales: SomeBales, day: Day? = none }
+data Removal is Json { bales: SomeBales, day: Day? = none }
+
+// The bales become a stack of their own, since their neighbors have been through other weather.
+fn move_bales(hand: Hand, edit tx: Tx, id: Int, new: Moving) -> Created<Entry> {
+  place = error.found(tx.find<Place>(access.places(hand.reader), new.place_id))
+  day = new.day else calendar.today()
+  source = take_bales(edit tx, hand, id, new.bales, day)
+
+  exposure = source.exposure().moved(new.cover else place.cover, day.day_number())
+  spot = hay.Spot { place_id: new.place_id, row: new.row }
+  to_stack = add_stack(edit tx, hand, source.cutting_id, spot, exposure, new.bales)
+  record(edit tx, hand, :moved, day, new.bales, from_stack: id, to_stack: to_stack)
+}
+
+fn feed_bales(hand: Hand, edit tx: Tx, id: Int, new: Feeding) -> Created<Entry> {
+  _ = error.found(tx.find<Herd>(access.herds(hand.reader), new.herd_id))
+  day = new.day else calendar.today()
+  _ = take_bales(edit tx, hand, id, new.bales, day)
+  record(edit tx, hand, :fed, day, new.bales, from_stack: id, herd_id: new.herd_id)
+}
+
+fn sell_bales(farmer: Farmer, edit tx: Tx, id: Int, new: Removal) -> Created<Entry> {
+  remove_bales(edit tx, access.as_hand(farmer), id, :sold, new)
+}
+
+fn discard_bales(hand: Hand, edit tx: Tx, id: Int, new: Removal) -> Created<Entry> {
+  remove_bales(edit tx, hand, id, :discarded, new)
+}
+
+fn remove_bales(edit tx: Tx, hand: Hand, id: Int, kind: Kind, new: Removal) -> Created<Entry> {
+  day = new.day else calendar.today()
+  _ = take_bales(edit tx, hand, id, new.bales, day)
+  record(edit tx, hand, kind, day, new.bales, from_stack: id)
+}
+
+// Returns the stack as it was. Nothing is ever added to a stack, so bales that are in it now were
+// there on each day since it was made.
+fn take_bales(edit tx: Tx, hand: Hand, id: Int, bales: Bales, day: Date) -> Stored {
+  stacks = access.stacks_for_hand(hand)
+  source = error.found(tx.one<Stored>("select * from {stacks} where id = {id} for update"))
+  calendar.refuse_future("day", day)
+  if day < source.since { fail error.conflict("the stack wasn't there by that day") }
+  if bales > source.bales {
+    fail error.conflict("the stack has only {source.bales} left", code: "too_few_bales")
+  }
+
+  tx.must_change("update {stacks} set bales = bales - {bales} where id = {id}")
+  source
 }
 
 fn add_stack(

@@ -1,5 +1,7 @@
 import keys
+import tasks
 import server/scenarios
+import server/test_db
 import ./scene { add_cutting, add_place, farmer, hire, with_server }
 
 with scenarios
@@ -20,5 +22,91 @@ test "a hand stacks bales, on a day between their baling and today" {
     expect adviser.get("/stacks").text_at("stacks.0.cover") == "tarp"
     expect adviser.get("/entries").json_at("items")
       == `[{"id":1,"kind":"stacked","day":"2026-06-03","bales":30,"to_stack":1,"recorded_by":2}]`
+  })
+}
+
+// Stack 1 is 30 bales in the open, place 2 is the shed, and herd 1 is the cows.
+fn set_up_farm() {
+  (fence, _) = (add_place("Fence", "open"), add_place("Shed", "shed"))
+  _ = scene.add_stack(add_cutting("Third", "2026-11-21"), fence, 1, 30, "2026-11-21")
+  _ = scene.add_herd("Cows")
+}
+
+fn bales_in_first_stack() -> Int { farmer().get("/stacks").int_at("stacks.0.bales") }
+
+test "bales that are moved to the shed keep their loss, and then lose less than the rest" {
+  with_server(() => {
+    set_up_farm()
+    expect farmer().post("/stacks/1/move", `{"place_id":2,"bales":10}`).int_at("to_stack") == 2
+
+    (now, later) = (farmer().get("/stacks"), farmer().get("/stacks?day=2027-03-31"))
+    expect now.int_at("stacks.0.bales") == 20 and now.int_at("stacks.1.bales") == 10
+    expect now.json_at("stacks.0.spoiled_percent") == "10.000"
+    expect now.json_at("stacks.1.spoiled_percent") == "10.000"
+    expect later.json_at("stacks.0.spoiled_percent") == "13.000"
+    expect later.json_at("stacks.1.spoiled_percent") == "10.450"
+  })
+}
+
+test "a move that's recorded late counts from its own day, but not from before the stack" {
+  with_server(() => {
+    set_up_farm()
+    body = `{"place_id":1,"cover":"tarp","bales":30,"day":"2027-02-19"}`
+    expect farmer().post("/stacks/1/move", body.replace("02-19", "03-02")).status() == 400
+    expect farmer().post("/stacks/1/move", body).status() == 201
+    expect farmer().get("/stacks").json_at("stacks.0.spoiled_percent") == "9.400"
+    expect farmer().post("/stacks/2/move", body.replace("02-19", "02-18")).status() == 409
+  })
+}
+
+test "bales leave a stack when they're fed, discarded or sold, and only the farmer sells" {
+  with_server(() => {
+    set_up_farm()
+    hand = hire("ann", "hand")
+    expect hand.post("/stacks/1/feed", `{"herd_id":1,"bales":4}`).status() == 201
+    expect hand.post("/stacks/1/feed", `{"herd_id":9,"bales":4}`).status() == 404
+    expect hand.post("/stacks/1/discard", `{"bales":1}`).status() == 201
+    expect hand.post("/stacks/1/sell", `{"bales":5}`).status() == 403
+    expect farmer().post("/stacks/1/sell", `{"bales":26}`).text_at("code") == "too_few_bales"
+    expect farmer().post("/stacks/1/sell", `{"bales":5}`).status() == 201
+    expect bales_in_first_stack() == 20
+  })
+}
+
+test "hands who record at once never take more than the stack has" {
+  with_server(() => {
+    set_up_farm()
+    hands = ["ann", "bo", "cy"].map(name => hire(name, "hand"))
+    statuses = tasks.map_index(3, i => {
+      if i == 0 {
+        return hands[i].post("/stacks/1/move", `{"place_id":2,"bales":12}`).status()
+      }
+
+      hands[i].post("/stacks/1/feed", `{"herd_id":1,"bales":12}`).status()
+    })
+
+    expect statuses.sorted() == [201, 201, 409] and bales_in_first_stack() == 6
+  })
+}
+
+test "a feeding that's sent again after a lost reply counts once" {
+  with_server(() => {
+    set_up_farm()
+    hand = farmer().with_header("idempotency-key", "monday")
+    body = `{"herd_id":1,"bales":4}`
+    _ = simulate(only: [:lost_reply], () => hand.post("/stacks/1/feed", body))
+    expect hand.post("/stacks/1/feed", body).status() == 201
+    expect bales_in_first_stack() == 26
+  })
+}
+
+test "the database refuses a count with no entry, and a loss that's undone" {
+  with_server(() => {
+    set_up_farm()
+    with db.Pool = db.new_pool(), db.Db = test_db.of_scene() {
+      expect db.transaction(tx => tx.execute("update stack set bales = 31")) fails _
+      expect db.transaction(tx => tx.execute("update stack set cover = 'shed'")) fails _
+      db.transaction(tx => tx.execute("update stack set bales = 30, cover = 'open'"))
+    }
   })
 }
