@@ -33,6 +33,8 @@ pub Hand is verbs.Caller<Text> {
   }
 }
 
+pub fn Hand.is_farmer(self) -> Bool { may_work_as(@reader, :farmer) }
+
 pub fn as_hand(farmer: Farmer) -> Hand { hand_of(http.caller_of_staff(farmer)) }
 
 fn hand_of(take caller: SignedIn<Text>) -> Hand {

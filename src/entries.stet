@@ -25,6 +25,7 @@ pub fn add_routes(edit router: http.Router<Text>) {
   router.change("POST /stacks/:id/feed", feed_bales)
   router.change("POST /stacks/:id/sell", sell_bales)
   router.change("POST /stacks/:id/discard", discard_bales)
+  router.change("POST /entries/:id/undo", undo_entry)
 }
 
 // A plan's work grows with the number of stacks that have hay in them.
@@ -121,8 +122,33 @@ fn remove_bales(edit tx: Tx, hand: Hand, id: Int, kind: Kind, new: Removal) -> C
   record(edit tx, hand, kind, day, new.bales, from_stack: id)
 }
 
-// Returns the stack as it was. Nothing is ever added to a stack, so bales that are in it now were
-// there on each day since it was made.
+// Corrects a mistake, by putting the counts back as if the entry had never been made. It stays in
+// the list, with who undid it.
+fn undo_entry(hand: Hand, edit tx: Tx, id: Int) -> Entry {
+  (entries, stacks) = (access.entries_for_hand(hand), access.stacks_for_hand(hand))
+  entry = error.found(tx.find_for_update<Entry>(entries, id))
+  if entry.kind is :sold and not hand.is_farmer() { fail error.forbidden() }
+  if entry.undone_by is not none { return entry }
+
+  if entry.to_stack is some(made) {
+    if tx.one<Int>("select bales from {stacks} where id = {made}") != entry.bales {
+      fail error.conflict("first undo the entries that took from stack {made}", code: "stack_used")
+    }
+
+    tx.must_change("update {stacks} set bales = 0 where id = {made}")
+  }
+
+  if entry.from_stack is some(source) {
+    tx.must_change("update {stacks} set bales = bales + {entry.bales} where id = {source}")
+    check_quota(edit tx, hand)
+  }
+
+  tx.must_change("update {entries} set undone_by = {hand.account_id} where id = {id}")
+  Entry { ..entry, undone_by: hand.account_id }
+}
+
+// Returns the stack as it was. No bales join a stack once it's made, so those that are in it now
+// have been there on each day since.
 fn take_bales(edit tx: Tx, hand: Hand, id: Int, bales: Bales, day: Date) -> Stored {
   stacks = access.stacks_for_hand(hand)
   source = error.found(tx.one<Stored>("select * from {stacks} where id = {id} for update"))

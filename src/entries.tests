@@ -110,3 +110,30 @@ test "the database refuses a count with no entry, and a loss that's undone" {
     }
   })
 }
+
+test "entries are undone latest first, and each only once" {
+  with_server(() => {
+    set_up_farm()
+    (hand, before) = (hire("ann", "hand"), farmer().get("/stacks").body)
+    moved = hand.post("/stacks/1/move", `{"place_id":2,"bales":30}`).int_at("id")
+    fed = hand.post("/stacks/2/feed", `{"herd_id":1,"bales":4}`).int_at("id")
+    expect hand.post("/entries/{moved}/undo", "").text_at("code") == "stack_used"
+
+    for id in [fed, fed, moved, fed, moved] {
+      expect hand.post("/entries/{id}/undo", "").int_at("undone_by") == 2
+    }
+
+    expect farmer().get("/stacks").body == before
+    expect hand.post("/entries/1/undo", "").status() == 200
+    expect farmer().get("/stacks").int_at("stacks.size") == 0
+  })
+}
+
+test "only the farmer undoes a sale" {
+  with_server(() => {
+    set_up_farm()
+    id = farmer().post("/stacks/1/sell", `{"bales":5}`).int_at("id")
+    expect hire("ann", "hand").post("/entries/{id}/undo", "").status() == 403
+    expect farmer().post("/entries/{id}/undo", "").status() == 200 and bales_in_first_stack() == 30
+  })
+}
