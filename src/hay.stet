@@ -1,5 +1,6 @@
-// A stack is bales of one cutting that stand in one row, and have been through the same weather.
-import ./nutrition { Analysis }
+// What a plan is made from: the stacks, and the herds' needs.
+import time { DayNumber }
+import ./nutrition { Analysis, Quality, Stage }
 import ./weathering { Exposure }
 
 pub type Bales = Int where 0 <= it <= 100_000
@@ -7,6 +8,7 @@ pub type Bales = Int where 0 <= it <= 100_000
 // A place's rows are numbered from the end that the tractor comes to.
 pub data Spot { place_id: Int, row: Int }
 
+// Bales of one cutting that stand in one row, and have been through the same weather.
 pub data Stack {
   id: Int,
   spot: Spot,
@@ -14,6 +16,16 @@ pub data Stack {
   bale_lb: u16,
   exposure: Exposure,
   analysis: Analysis?,  // It's none until the cutting has had a feed test.
+}
+
+// What one herd has to eat on each day from `first` through `last`.
+pub data Need {
+  herd_id: Int,
+  first: DayNumber,
+  last: DayNumber,
+  stage: Stage,
+  daily_lb: Size,
+  least: Quality,
 }
 
 pub fn Spot.is_in_front_of(self, other: Spot) -> Bool {
@@ -24,4 +36,21 @@ pub fn Spot.is_in_front_of(self, other: Spot) -> Bool {
 
 pub fn Stack.is_blocked_among(self, stacks: [Stack]) -> Bool {
   stacks.any(other => other.bales > 0 and other.spot.is_in_front_of(@spot))
+}
+
+// The sound dry matter in one bale. A plan counts on nothing from hay that hasn't been tested.
+pub fn Stack.pounds_per_bale(self, day: DayNumber) -> Size {
+  analysis = @analysis else return 0
+  weathering.sound_part(analysis.dry_matter(@bale_lb), @exposure.spoiled_on(day))
+}
+
+pub fn Stack.is_as_good_as(self, least: Quality) -> Bool {
+  @analysis is some(analysis) and analysis.quality.meets(least)
+}
+
+pub fn Stack.suits(self, need: Need, day: DayNumber) -> Bool {
+  claim result
+    == (@analysis is some(found) and found.quality.meets(need.least) and @pounds_per_bale(day) > 0)
+
+  @is_as_good_as(need.least) and @pounds_per_bale(day) > 0
 }
