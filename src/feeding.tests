@@ -1,0 +1,40 @@
+import ./hay { Stack }
+import ./samples { good, need, poor, stack }
+
+fn in_order(stacks: [Stack], needs: [Need]) -> Schedule {
+  schedule(Yard(stacks), needs, List.filled_by(stacks.size, at => Size(at)))
+}
+
+fn Schedule.days_and_stacks(self) -> List<(Int, Int)> {
+  @yard.draws.map(draw => (Int(draw.day), Int(draw.stack)))
+}
+
+test "a small herd takes days to finish a bale, even across a change of month" {
+  january = Need { ..need(1, 0, 4, :maintenance, poor), daily_lb: 300 }
+  fed = in_order([stack(1, 1, 9, poor)], [january, Need { ..january, first: 5, last: 9 }])
+  expect fed.days_and_stacks() == [(0, 0), (3, 0), (6, 0), (9, 0)]
+}
+
+test "what's left of a poor bale doesn't count once the herd needs good hay" {
+  dry = Need { ..need(1, 0, 0, :maintenance, poor), daily_lb: 300 }
+  calving = Need { ..need(1, 1, 1, :near_calving, good), daily_lb: 300 }
+  fed = in_order([stack(1, 1, 9, poor), stack(2, 1, 9, good)], [dry, calving])
+  expect fed.days_and_stacks() == [(0, 0), (1, 1)]
+}
+
+test "a preferred row waits until the one in front is gone" {
+  stacks = [stack(1, 2, 2, poor), stack(1, 1, 2, poor), stack(2, 1, 9, poor)]
+  fed = in_order(stacks, [need(1, 0, 4, :maintenance, poor)])
+  expect fed.days_and_stacks() == [(0, 1), (1, 1), (2, 0), (3, 0), (4, 2)]
+}
+
+test "weathered bales go less far" {
+  cows = Need { ..need(1, 200, 200, :maintenance, poor), daily_lb: 4_000 }
+  expect in_order([stack(1, 1, 9, poor, :open)], [cows]).yard.draws[0].bales == 5
+}
+
+test "when the hay runs out, the rest of the need is a shortage" {
+  cows = need(1, 0, 4, :maintenance, poor)
+  fed = in_order([stack(1, 1, 2, poor)], [cows])
+  expect fed.shortages == [Shortage { need: cows, first: 2, last: 4, pounds: 5 * 990 - 1_999 }]
+}
