@@ -1,6 +1,7 @@
 // Goes through the days, and gives each herd whole bales until its day's need is met.
 import time { DayNumber }
 import ./hay { Bales, Need }
+import ./reserves { Reserves }
 import ./yard { Draw, Yard }
 
 // The dry matter that a need lacks in all, over a run of days on each of which it lacks some.
@@ -13,7 +14,12 @@ data Leftover { stack: Size, pounds: Size, day: DayNumber }
 
 // `preferred` lists the stacks in the order in which to try them. On each day the herds that need
 // good feed most choose first.
-pub fn schedule(take start: Yard, needs: [Need], preferred: [Size]) -> Schedule {
+pub fn schedule(
+  take start: Yard,
+  needs: [Need],
+  preferred: [Size],
+  take held: Reserves,
+) -> Schedule {
   require start.draws.is_empty()
   claim result.yard.stacks == (old start).stacks
 
@@ -27,7 +33,7 @@ pub fn schedule(take start: Yard, needs: [Need], preferred: [Size]) -> Schedule 
 
     for need in neediest_first {
       if not need.first <= day <= need.last { continue }
-      lacking = feed_herd(edit yard, edit leftovers, need, day, preferred)
+      lacking = feed_herd(edit yard, edit leftovers, edit held, need, day, preferred)
       if lacking > 0 { add_shortage(edit shortages, need, day, lacking) }
     }
   }
@@ -39,6 +45,7 @@ pub fn schedule(take start: Yard, needs: [Need], preferred: [Size]) -> Schedule 
 fn feed_herd(
   edit yard: Yard,
   edit leftovers: Map<Int, Leftover>,
+  edit held: Reserves,
   need: Need,
   day: DayNumber,
   preferred: [Size],
@@ -58,9 +65,13 @@ fn feed_herd(
 
   // A draw can open a row that's earlier in `preferred`, so each search starts from the top.
   while lacking > 0 {
-    stack = preferred.first_where(each => yard.can_feed(each, need, day)) else return lacking
+    stack = preferred.first_where(each => {
+      yard.can_feed(each, need, day) and held.allowed(each, need, day, wanted: 1) == 1
+    }) else return lacking
+
     per_bale = yard.stacks[stack].pounds_per_bale(day)
-    bales = min(lacking.ceil_div(per_bale), yard.left[stack])
+    bales = held.allowed(stack, need, day, min(lacking.ceil_div(per_bale), yard.left[stack]))
+    held.use_up(stack, need, day, bales)
     yard.draw(Draw { day, need, stack, bales })
 
     lacking -= bales * per_bale

@@ -2,7 +2,7 @@ import ./hay { Stack }
 import ./samples { good, need, poor, stack }
 
 fn in_order(stacks: [Stack], needs: [Need]) -> Schedule {
-  schedule(Yard(stacks), needs, List.filled_by(stacks.size, at => Size(at)))
+  schedule(Yard(stacks), needs, List.filled_by(stacks.size, at => Size(at)), Reserves(stacks.size))
 }
 
 fn Schedule.days_and_stacks(self) -> List<(Int, Int)> {

@@ -18,6 +18,8 @@ pub type Stage = maintenance | growing | nursing | near_calving
 pub Stage is Json
 pub Stage is Row
 
+pub fn Stage.is_below(self, other: Stage) -> Bool { Int(self) < Int(other) }
+
 pub fn Quality.meets(self, least: Quality) -> Bool {
   claim result
     == (not (@tdn_percent < least.tdn_percent or @protein_percent < least.protein_percent))

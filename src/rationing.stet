@@ -1,0 +1,81 @@
+// Saves hay for the animals that will need it most. Whenever a schedule leaves a herd short after a
+// less needy one has had hay that would suit it, that hay is reserved and the days are run again.
+import ./feeding { Schedule, Shortage }
+import ./hay { Need, Stack }
+import ./reserves { Limit, Reserves }
+import ./yard { Draw, Yard }
+
+// No herd goes short after a herd at a lower stage has had a bale that would have suited it.
+pub spec fn is_fair(schedule: Schedule) -> Bool {
+  every shortage in schedule.shortages {
+    every draw in schedule.yard.draws {
+      if draw.day <= shortage.last and Int(draw.need.stage) < Int(shortage.need.stage) {
+        not schedule.yard.stacks[draw.stack].suits(shortage.need, shortage.last)
+      }
+    }
+  }
+}
+
+// This ends, because each round sets a limit below what the last one took, and none is ever raised.
+pub fn fair_schedule(start: Yard, needs: [Need], preferred: [Size]) -> Schedule {
+  require start.draws.is_empty()
+  claim is_fair(result) and result.yard.stacks == start.stacks
+
+  var held = Reserves(start.stacks.size)
+  loop {
+    schedule = feeding.schedule(start, needs, preferred, held)
+    is_anyone_deprived = schedule.shortages.any(shortage => {
+      schedule.yard.draws.any(draw => deprives(schedule.yard, draw, shortage))
+    })
+
+    if not is_anyone_deprived { return schedule }
+    reserve_more(edit held, schedule)
+  }
+}
+
+fn deprives(yard: Yard, draw: Draw, shortage: Shortage) -> Bool {
+  draw.need.stage.is_below(shortage.need.stage) and would_help(yard, draw, shortage)
+}
+
+fn would_help(yard: Yard, draw: Draw, shortage: Shortage) -> Bool {
+  draw.day <= shortage.last and yard.stacks[draw.stack].suits(shortage.need, shortage.last)
+}
+
+fn reserve_more(edit held: Reserves, schedule: Schedule) {
+  var draws = schedule.yard.draws
+  for shortage in schedule.shortages.sorted_by(each => -Int(each.need.stage)) {
+    take_back(edit draws, schedule.yard, shortage)
+
+    // Every stack that would help is limited, and not only those that gave bales back. Otherwise
+    // the other herds would move on to the next of them, and it would take a round for each.
+    for stack, bales in left_to_others(draws, schedule.yard, shortage) {
+      held.add(stack, Limit { held_for: shortage.need.stage, through: shortage.last, bales })
+    }
+  }
+}
+
+// Takes the latest bales first, since they're the least likely to have opened a row for anyone.
+fn take_back(edit draws: List<Draw>, yard: Yard, shortage: Shortage) {
+  var lacking: Int = shortage.pounds
+  for at in reverse 0..draws.size {
+    if lacking <= 0 { return }
+    if not deprives(yard, draws[at], shortage) { continue }
+
+    per_bale = yard.stacks[draws[at].stack].pounds_per_bale(shortage.last)
+    bales = min(lacking.ceil_div(per_bale), draws[at].bales)
+    draws[at].bales -= bales
+    lacking -= bales * per_bale
+  }
+}
+
+// For each stack that would help with the shortage, the bales that less needy herds still get.
+fn left_to_others(draws: [Draw], yard: Yard, shortage: Shortage) -> Map<Size, Int> {
+  var bales = Map<Size, Int>()
+  for draw in draws {
+    if not would_help(yard, draw, shortage) { continue }
+    is_less_needy = draw.need.stage.is_below(shortage.need.stage)
+    bales.get_or_insert(draw.stack, 0) += if is_less_needy { draw.bales } else { 0 }
+  }
+
+  bales
+}

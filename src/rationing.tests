@@ -1,0 +1,47 @@
+import ./samples { fair, good, need, poor, stack }
+
+fn in_order(stacks: [Stack], needs: [Need]) -> Schedule {
+  fair_schedule(Yard(stacks), needs, List.filled_by(stacks.size, at => Size(at)))
+}
+
+fn Schedule.bales_for(self, herd_id: Int) -> Int {
+  @yard.draws.filter(draw => draw.need.herd_id == herd_id).sum(draw => Int(draw.bales))
+}
+
+fn Schedule.short_herds(self) -> List<Int> { @shortages.map(each => each.need.herd_id) }
+
+const dry_cows = need(1, 0, 9, :maintenance, poor)
+const heifers = need(2, 10, 19, :growing, fair)
+const calving = need(3, 20, 29, :near_calving, good)
+
+test "dry cows go short now, rather than cows near calving later" {
+  fed = in_order([stack(1, 1, 15, good)], [dry_cows, calving])
+  expect fed.short_herds() == [1] and fed.bales_for(1) == 5 and fed.bales_for(3) == 10
+}
+
+test "a shortage is passed down to the least needy" {
+  fed = in_order([stack(1, 1, 12, good), stack(2, 1, 12, fair)], [dry_cows, heifers, calving])
+  expect fed.short_herds() == [1]
+  expect (fed.bales_for(1), fed.bales_for(2), fed.bales_for(3)) == (4, 10, 10)
+}
+
+test "a herd that's kept off the good hay finds other hay" {
+  fed = in_order([stack(1, 1, 10, good), stack(2, 1, 10, poor)], [dry_cows, calving])
+  expect fed.shortages.is_empty()
+}
+
+test "a reserve doesn't block a line of rows that has enough for everyone" {
+  rows = [stack(1, 1, 5, good), stack(1, 2, 5, good), stack(1, 3, 10, good)]
+  expect in_order(rows, [dry_cows, calving]).shortages.is_empty()
+}
+
+test "good hay that's out of reach is no reason to give away what's in reach" {
+  stacks = [stack(1, 1, 10, good), stack(2, 1, 1, none), stack(2, 2, 50, good)]
+  fed = in_order(stacks, [dry_cows, calving])
+  expect fed.short_herds() == [1] and fed.bales_for(3) == 10
+}
+
+test "hay that's too poor for cows near calving isn't held for them" {
+  fed = in_order([stack(1, 1, 10, poor)], [dry_cows, calving])
+  expect fed.short_herds() == [3] and fed.bales_for(1) == 10
+}
