@@ -1,0 +1,57 @@
+// Chooses the order in which the stacks are fed. The choice is by rules of thumb, and only affects
+// how far the hay goes: a Yard and `fair_schedule` keep their rules in any order.
+import ./feeding { Schedule }
+import ./hay { Need, Stack }
+import ./nutrition { Stage }
+import ./rationing
+import ./yard { Yard }
+
+pub fn best_schedule(stacks: [Stack], needs: [Need]) -> Schedule {
+  claim rationing.is_fair(result) and result.yard.stacks == stacks
+
+  start = Yard(stacks)
+  use_counts: List<Size> = stacks.map(stack => needs.count(need => stack.is_as_good_as(need.least)))
+  thrifty = thrifty_order(stacks, use_counts)
+  plain = rationing.fair_schedule(start, needs, thrifty)
+  if plain.shortages.is_empty() { return plain }
+
+  digging = digging_order(stacks, use_counts, thrifty)
+  if digging == thrifty { return plain }
+  dug = rationing.fair_schedule(start, needs, digging)
+  if pounds_short(dug) < pounds_short(plain) { dug } else { plain }
+}
+
+// For each stage from the neediest down, so that a comparison puts the neediest first.
+fn pounds_short(schedule: Schedule) -> List<Int> {
+  Stage.all.reversed().map(stage => {
+    schedule.shortages.filter(each => each.need.stage == stage).sum(each => Int(each.pounds))
+  })
+}
+
+// `use_counts` has how many of the needs each stack is good enough for. The hay with the fewest
+// goes first, which saves the best. Then comes what's spoiling fastest, and then the poorest.
+fn thrifty_order(stacks: [Stack], use_counts: [Size]) -> List<Size> {
+  List.filled_by(stacks.size, at => Size(at)).sorted_by(at => {
+    stack = stacks[at]
+    tdn = stack.analysis?.quality.tdn_percent else 0  // An untested stack is never fed.
+    (use_counts[at], -Int(stack.exposure.cover.daily_loss), tdn.units, stack.id)
+  })
+}
+
+// Puts first the stacks that have to be eaten before better hay can be reached, beginning with
+// those in front of the hay that takes the fewest bales to reach.
+fn digging_order(stacks: [Stack], use_counts: [Size], thrifty: [Size]) -> List<Size> {
+  var cost = List.filled(stacks.size, Int.max_value())
+  for at, buried in stacks {
+    in_front = thrifty.filter(front => stacks[front].spot.is_in_front_of(buried.spot))
+
+    // No herd will clear away a stack that has no use, and any can eat through hay that's as good.
+    least_use = in_front.map(front => use_counts[front]).min() else continue
+    if least_use == 0 or least_use >= use_counts[at] { continue }
+
+    bales = in_front.sum(front => Int(stacks[front].bales))
+    for front in in_front { cost[front] = min(cost[front], bales) }
+  }
+
+  thrifty.sorted_by(at => cost[at])
+}
