@@ -46,8 +46,8 @@ fn remove_herd(adviser: Adviser, edit tx: Tx, id: Int) {
   tx.must_change("update {access.herds_for_adviser(adviser)} set is_gone = true where id = {id}")
 }
 
-type Head = Int where 0 <= it <= 100_000
-type DailyPounds = Decimal(1) where 0 < it <= 200
+pub type Head = Int where 0 <= it <= 100_000
+pub type DailyPounds = Decimal(1) where 0 < it <= 200
 
 // The pounds are of dry matter, and include what the animals waste. A month in which a herd needs
 // no hay has a `head` of 0.
