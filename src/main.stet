@@ -17,6 +17,7 @@ import ./entries
 import ./feed_tests
 import ./herds
 import ./places
+import ./plans
 import ./stacks
 
 fn add_routes(edit router: http.Router<Text>) {
@@ -27,6 +28,7 @@ fn add_routes(edit router: http.Router<Text>) {
   herds.add_routes(edit router)
   stacks.add_routes(edit router)
   entries.add_routes(edit router)
+  plans.add_routes(edit router)
   router.health("/healthz", () => true)
 }
 

@@ -1,0 +1,46 @@
+// The feeding plan. It's worked out afresh from the records for each request, and isn't stored.
+import error
+import time { Date }
+import server/db
+import server/http
+import server/verbs { Verbs }
+import ./access { Reader }
+import ./calendar
+import ./herds { Herd, MonthlyNeed }
+import ./market { BoughtPounds }
+import ./report { Plan }
+import ./season { Season }
+import ./stacks
+
+pub fn add_routes(edit router: http.Router<Text>) { router.read("GET /plan", show_plan) }
+
+// A year of days, which takes in any winter.
+const max_days = 366
+
+type DaysLate = Int where 0 <= it <= max_days
+
+data Question is http.Query {
+  grass_on: Date,
+  days_late: DaysLate = 21,
+  bought_dry_matter_lb: BoughtPounds = 1_000,
+}
+
+fn show_plan(reader: Reader, request: http.Request, asked: Question) -> Plan {
+  today = calendar.today()
+  days = time.days_between(today, asked.grass_on) + asked.days_late
+  error.check(1 <= days <= max_days, "the late grass has to come 1 to {max_days} days from today")
+  last = today.plus_days(days - 1) else panic("it isn't the year 9999")
+
+  (in_store, on_farm, entered) = db.snapshot(tx => {
+    on_farm = tx.all<Herd>("select id, name from {access.herds(reader)} order by id")
+    entered = tx.all<MonthlyNeed>("""
+      select * from {access.needs(reader)}
+      where herd_id = any({on_farm.map(herd => herd.id.value)})
+        and month between {today.year_month()} and {last.year_month()}
+      """)
+    (stacks.load(edit tx, reader), on_farm, entered)
+  })
+
+  season = Season(today, last, on_farm.map(herd => herd.id.value), entered)
+  request.compute(() => report.plan(in_store, on_farm, season, asked.bought_dry_matter_lb))
+}
