@@ -1,0 +1,200 @@
+// Follows a plan on paper, as a hand would, with arithmetic of its own, and checks what comes of
+// it.
+import random
+import server/row_ids { Id }
+import ./hay { Need }
+import ./nutrition { Analysis, Percent, Stage }
+import ./weathering { Cover, Exposure }
+
+const period_days = 6
+const periods = 3
+
+const qualities = [
+  Quality { tdn_percent: 50, protein_percent: 7 },
+  Quality { tdn_percent: 55, protein_percent: 12 },
+  Quality { tdn_percent: 58, protein_percent: 9 },
+  Quality { tdn_percent: 60, protein_percent: 12 },
+]
+
+data Farm { stacks: List<Stack>, needs: List<Need>, herd_count: Size }
+
+fn random_farm(seed: u64) -> Farm {
+  var rng = random.new(seed)
+  stacks = List.filled_by(rng.below(10), id => random_stack(edit rng, id))
+  herd_count = rng.below(4)
+  var needs = List<Need>()
+  for period in 0..periods {
+    for herd_id in 0..herd_count {
+      if rng.below(6) == 0 { continue }
+      needs.push(Need {
+        herd_id,
+        first: period * period_days,
+        last: (period + 1) * period_days - 1,
+        stage: Stage.all[rng.below(4)],
+        daily_lb: 100 + rng.below(1_500),
+        least: qualities[rng.below(4)],
+      })
+    }
+  }
+
+  Farm { stacks, needs, herd_count }
+}
+
+// A few are untested, and a few spoil altogether while the plan runs.
+fn random_stack(edit rng: random.Rng, id: Int) -> Stack {
+  analysis = Analysis { dry_matter_percent: 80, quality: qualities[rng.below(4)] }
+  spoiled_before = if rng.below(15) == 0 { 99_000 } else { rng.below(30_000) }
+  Stack {
+    id,
+    spot: Spot { place_id: rng.below(3), row: 1 + rng.below(3) },
+    bales: 1 + rng.below(25),
+    bale_lb: u16(500 + 5 * rng.below(200)),
+    exposure: Exposure { cover: Cover.all[rng.below(3)], since: 0, spoiled_before },
+    analysis: if rng.below(15) == 0 { none } else { analysis },
+  }
+}
+
+fn Farm.plan(self) -> Plan {
+  named = @stacks.map(stack => Named { stack, cutting: "", place: "" })
+  on_farm = List.filled_by(@herd_count, id => Herd { id: Id(id), name: "" })
+  (first, last) = (Date.from_day_number(0), Date.from_day_number(periods * period_days - 1))
+  plan(named, on_farm, Season { first, last, needs: @needs, gaps: [] }, 100)
+}
+
+fn sound_pounds(stack: Stack, day: Int) -> Int {
+  rate = match stack.exposure.cover {
+    :shed => 15
+    :tarp => 40
+    :open => 100
+  }
+
+  sound = 100_000 - stack.exposure.spoiled_before - rate * day
+  max(Int(stack.bale_lb) * 4 / 5 * sound / 100_000, 0)
+}
+
+fn is_good_enough(stack: Stack, need: Need) -> Bool {
+  found = stack.analysis?.quality else return false
+  found.tdn_percent >= need.least.tdn_percent
+    and found.protein_percent >= need.least.protein_percent
+}
+
+fn Farm.is_in_reach(self, stack: Stack, left: [Int]) -> Bool {
+  @stacks.all(other => {
+    other.spot.place_id != stack.spot.place_id
+      or other.spot.row >= stack.spot.row
+      or left[other.id] == 0
+  })
+}
+
+// Returns the bales that are left in each stack.
+fn Farm.audit_feedings(self, planned: Plan) -> List<Int> {
+  var left = @stacks.map(stack => Int(stack.bales))
+  expect planned.feedings.map(each => each.day).is_sorted()
+  for feeding in planned.feedings {
+    expect @is_in_reach(@stacks[feeding.stack_id], left)
+    expect 1 <= feeding.bales <= left[feeding.stack_id]
+    left[feeding.stack_id] -= feeding.bales
+  }
+
+  left
+}
+
+// Returns the pounds that a herd lacks, for each quality.
+fn Farm.audit_herd(self, planned: Plan, herd_id: Int) -> List<Int> {
+  var lacking: List<Int> = List.filled(qualities.size, 0), in_feeder = 0, last_fed: Int? = none
+  for day in 0..periods * period_days {
+    given =
+      planned.feedings.filter(each => each.herd_id == herd_id and each.day.day_number() == day)
+    need = @need_on(herd_id, day) else {
+      expect given.is_empty()
+      in_feeder = 0
+      continue
+    }
+
+    if last_fed is some(id) and not is_good_enough(@stacks[id], need) { in_feeder = 0 }
+    for feeding in given {
+      stack = @stacks[feeding.stack_id]
+      expect is_good_enough(stack, need)
+      in_feeder += feeding.bales * sound_pounds(stack, day)
+      expect in_feeder - sound_pounds(stack, day) < need.daily_lb  // No bale is opened for nothing.
+      last_fed = stack.id
+    }
+
+    if in_feeder < need.daily_lb {
+      lacking[qualities.find(need.least) else panic("it's one of them")] += need.daily_lb
+        - in_feeder
+      @audit_hunger(planned, need, day)
+    }
+
+    in_feeder = max(in_feeder - need.daily_lb, 0)
+  }
+
+  lacking
+}
+
+fn Farm.need_on(self, herd_id: Int, day: Int) -> Need? {
+  @needs.first_where(need => need.herd_id == herd_id and need.first <= day <= need.last)
+}
+
+// A hungry herd hasn't lost its hay to a less needy one. Cows near calving have none in reach.
+fn Farm.audit_hunger(self, planned: Plan, need: Need, day: Int) {
+  var left = @stacks.map(stack => Int(stack.bales))
+  for feeding in planned.feedings.filter(each => each.day.day_number() < day) {
+    left[feeding.stack_id] -= feeding.bales
+  }
+
+  for stack in @stacks {
+    if not is_good_enough(stack, need) or sound_pounds(stack, need.last) == 0 { continue }
+    fed = planned.feedings.filter(
+      each => each.stack_id == stack.id and each.day.day_number() <= day
+    )
+    for feeding in fed {
+      eater = @need_on(feeding.herd_id, feeding.day.day_number()) else panic("only needs are fed")
+      expect Int(eater.stage) >= Int(need.stage)
+    }
+
+    if need.stage is :near_calving and @is_in_reach(stack, left) {
+      expect fed.sum(each => each.bales) == stack.bales
+    }
+  }
+}
+
+fn Farm.audit(self) -> Plan {
+  planned = @plan()
+  var left = @audit_feedings(planned), bales_lacking = 0
+  for herd_id in 0..@herd_count {
+    for at, pounds in @audit_herd(planned, herd_id) {
+      bought =
+        planned.to_buy.filter(each => each.herd_id == herd_id and each.at_least == qualities[at])
+      expect bought.sum(each => each.bales) == (pounds + 99) / 100
+      bales_lacking += (pounds + 99) / 100
+    }
+  }
+
+  expect planned.bales_to_buy == bales_lacking
+  expect planned.bales_for_sale == 0 or bales_lacking == 0
+  for line in planned.stacks {
+    expect line.for_sale + line.unused == left[line.id] and line.unused >= 0
+    expect line.for_calving + line.for_other_herds + left[line.id] == line.bales
+    left[line.id] -= line.for_sale
+  }
+
+  expect planned.stacks.all(line => line.for_sale == 0 or @is_in_reach(@stacks[line.id], left))
+  planned
+}
+
+test "a plan can be followed, and buys just what the herds then lack" (seed: u64) {
+  _ = random_farm(seed).audit()
+}
+
+test "the first few thousand farms pass the audit, and many have hay to sell or to buy" {
+  set_time_limit(120s)
+  var sellers = 0, buyers = 0
+  for seed in 0..3_000 {
+    planned = random_farm(u64(seed)).audit()
+    if planned.bales_for_sale > 0 and not planned.feedings.is_empty() { sellers += 1 }
+    if planned.bales_to_buy > 0 { buyers += 1 }
+  }
+
+  expect sellers > 300 and buyers > 300
+}
