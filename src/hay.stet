@@ -3,7 +3,8 @@ import time { DayNumber }
 import ./nutrition { Analysis, Quality, Stage }
 import ./weathering { Exposure }
 
-pub type Bales = Int where 0 <= it <= 100_000
+pub const max_bales = 100_000
+pub type Bales = Int where 0 <= it <= max_bales
 
 // A place's rows are numbered from the end that the tractor comes to.
 pub data Spot { place_id: Int, row: Int }

@@ -1,45 +1,82 @@
 // What a schedule leaves to sell, and what it leaves to buy.
 import time { DayNumber }
 import ./feeding { Schedule, Shortage }
-import ./hay { Bales }
+import ./hay { Bales, Need, Stack }
 import ./nutrition { Quality }
+import ./planner
+import ./season { Season }
 import ./yard { Yard, bales_taken }
 
-// Returns how many bales of each stack can be sold. `are_needs_known` is false if a herd has a
-// month with no need entered, since that may be the month in which it calves.
-pub fn for_sale(schedule: Schedule, are_needs_known: Bool, today: DayNumber) -> List<Bales> {
-  claim result.size == schedule.yard.stacks.size
-
-  // Nothing is sold while a herd goes short, or might.
-  claim if not schedule.shortages.is_empty() or not are_needs_known {
-    every bales in result { bales == 0 }
-  }
-
-  // No bale is both fed and sold.
-  claim every at, stack in schedule.yard.stacks {
-    result[at] + bales_taken(schedule.yard.draws, at) <= stack.bales
-  }
-
-  // Whatever stands in front of a bale that's for sale is fed or sold too.
-  claim every at, stack in schedule.yard.stacks {
-    every front, other in schedule.yard.stacks {
-      if result[at] > 0 and other.spot.is_in_front_of(stack.spot) {
-        result[front] + bales_taken(schedule.yard.draws, front) == other.bales
+// No bale is both fed and sold, and whatever stands in front of one that's sold is fed or sold too.
+spec fn can_be_sold(yard: Yard, sale: [Bales]) -> Bool {
+  sale.size == yard.stacks.size and every at, stack in yard.stacks {
+    sale[at] + bales_taken(yard.draws, at) <= stack.bales and every front, other in yard.stacks {
+      if sale[at] > 0 and other.spot.is_in_front_of(stack.spot) {
+        sale[front] + bales_taken(yard.draws, front) == other.bales
       }
     }
   }
+}
 
-  // If everyone is fed, and all of the hay is tested and sound, then all that's left is for sale.
-  claim if schedule.shortages.is_empty()
-      and are_needs_known
-      and schedule.yard.stacks.all(stack => stack.pounds_per_bale(today) > 0) {
-    result == schedule.yard.left
+// Returns how many bales of each stack can be sold.
+//
+// A sale opens rows, so the next plan may choose differently, and once in a while it chooses worse.
+// So the plan is tried without the bales, and some are kept if it would then ask for hay.
+pub fn for_sale(schedule: Schedule, season: Season) -> List<Bales> {
+  claim can_be_sold(schedule.yard, result)
+
+  // Nothing is sold while a herd goes short, or has a month left out, which may be when it calves.
+  claim if not schedule.shortages.is_empty() or not season.gaps.is_empty() {
+    every bales in result { bales == 0 }
   }
 
   yard = schedule.yard
-  has_surplus = schedule.shortages.is_empty() and are_needs_known
-  List.filled_by(yard.stacks.size, at => {
-    if has_surplus and can_go(yard, at, today) { yard.left[at] } else { Bales(0) }
+  if not schedule.shortages.is_empty() or not season.gaps.is_empty() {
+    return List.filled(yard.stacks.size, Bales(0))
+  }
+
+  var sale = surplus(yard, season.first.day_number()), step: Bales = 1
+  while sale.any(bales => bales > 0) {
+    invariant can_be_sold(yard, sale)
+
+    next = planner.best_schedule(after_sale(yard.stacks, sale), season.needs)
+    shortage = next.shortages.first() else break
+    keep_back(edit sale, yard, shortage.need, step)
+    step = min(step * 2, hay.max_bales)
+  }
+
+  sale
+}
+
+fn after_sale(stacks: [Stack], sale: [Bales]) -> List<Stack> {
+  List
+    .filled_by(stacks.size, at => Stack { ..stacks[at], bales: stacks[at].bales - sale[at] })
+    .filter(stack => stack.bales > 0)
+}
+
+// Takes up to `bales` off the sale, from as far back as it can in hay that's good enough.
+fn keep_back(edit sale: List<Bales>, yard: Yard, need: Need, bales: Bales) {
+  proved require can_be_sold(yard, sale)
+  claim can_be_sold(yard, sale)
+
+  offered = List.filled_by(sale.size, at => Size(at)).filter(at => sale[at] > 0)
+  kept = offered.max_by(at => (yard.stacks[at].is_as_good_as(need.least), yard.stacks[at].spot.row))
+    else return
+
+  sale = List.filled_by(sale.size, at => {
+    if at == kept { return Bales(max(sale[at] - bales, 0)) }
+    if yard.stacks[kept].spot.is_in_front_of(yard.stacks[at].spot) { Bales(0) } else { sale[at] }
+  })
+}
+
+fn surplus(yard: Yard, today: DayNumber) -> List<Bales> {
+  claim can_be_sold(yard, result)
+  claim if yard.stacks.all(stack => stack.pounds_per_bale(today) > 0) { result == yard.left }
+
+  List.filled_by(yard.stacks.size, at => if can_go(yard, at, today) {
+    yard.left[at]
+  } else {
+    Bales(0)
   })
 }
 

@@ -97,7 +97,7 @@ fn herd_name(on_farm: [Herd], id: Int) -> Text {
 
 fn plan_stacks(in_store: [Named], schedule: Schedule, season: Season) -> List<StackPlan> {
   (yard, today) = (schedule.yard, season.first.day_number())
-  for_sale = market.for_sale(schedule, are_needs_known: season.gaps.is_empty(), today: today)
+  for_sale = market.for_sale(schedule, season)
   var for_calving: List<Int> = List.filled(in_store.size, 0)
   for draw in yard.draws {
     if draw.need.stage is :near_calving { for_calving[draw.stack] += draw.bales }

@@ -159,6 +159,14 @@ fn Farm.audit_hunger(self, planned: Plan, need: Need, day: Int) {
   }
 }
 
+fn Farm.after_sale(self, planned: Plan) -> Farm {
+  var rest = self
+  for line in planned.stacks { rest.stacks[line.id].bales -= line.for_sale }
+  rest.stacks.retain(stack => stack.bales > 0)
+  for at in 0..rest.stacks.size { rest.stacks[at].id = at }
+  rest
+}
+
 fn Farm.audit(self) -> Plan {
   planned = @plan()
   var left = @audit_feedings(planned), bales_lacking = 0
@@ -180,6 +188,7 @@ fn Farm.audit(self) -> Plan {
   }
 
   expect planned.stacks.all(line => line.for_sale == 0 or @is_in_reach(@stacks[line.id], left))
+  expect planned.bales_for_sale == 0 or @after_sale(planned).plan().bales_to_buy == 0
   planned
 }
 
@@ -197,4 +206,10 @@ test "the first few thousand farms pass the audit, and many have hay to sell or 
   }
 
   expect sellers > 300 and buyers > 300
+}
+
+// If these farms sold all that they don't feed, their next plans would ask for hay.
+test "a sale is trimmed where the next plan would otherwise go short" {
+  planned = random_farm(each(5_851, 8_476, 18_844)).audit()
+  expect planned.bales_for_sale > 0 and planned.stacks.any(line => line.unused > 0)
 }
