@@ -17,3 +17,19 @@ SPEC.md leaves these open. Each says what the program does until the owner decid
 5. Moving a bale under cover slows its losses, and never gives back what it has lost.
 6. The count of each stack agrees with what was recorded, even when two hands record at once or one sends a record twice.
 7. Only the adviser and I enter tests and needs, only the hands and I record bales, and only I record a sale.
+
+## Other rules
+- "Today" is the date in Iowa. Nothing can be recorded for a later day, or from before its hay was baled or its stack was made.
+- Bales weather as in the open from the day they're baled to the day they're stacked. For hay that's bought, enter the day of its delivery as both.
+- A cutting's test is the one with the latest sample, and of two on one day, the later entry. Hay with no test, or that's wholly spoiled, is neither fed nor sold, and blocks what's behind it.
+- Moved bales become a new stack. To put a tarp on a row, move its bales to the same place and row with that cover.
+- An entry that made a stack can only be undone once those that took from that stack have been.
+- A plan runs from today through the day before the late grass, which is at most 366 days. It takes the feeders to be empty this morning, and every herd to live on grass afterward, even if it's calving.
+- A herd finishes an opened bale over the next days, unless it comes to need better hay. Herds don't share a bale, and one doesn't weather once it's opened.
+- Hay that suits the fewest needs is fed first, then what's spoiling fastest, and then the poorest. If that leaves a herd short, the plan also tries feeding first the rows that block better hay.
+- When hay is short, it goes to herds near calving, then nursing, then growing, and then those on maintenance.
+- A plan never moves bales. Reserved hay in a front row blocks the rows behind it, even if another herd has to have hay bought for it.
+- A month in which a herd needs no hay is entered with a `head` of 0.
+- Bales to buy are rounded up for each herd and quality, and aren't weathered.
+- A farm can have 50 herds, and 1,000 stacks with hay in them. A stack has at most 100,000 bales.
+- The first farmer's token is the setting FARMER_TOKEN, and is only revoked by changing that.

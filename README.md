@@ -1,3 +1,79 @@
 # Hay to Last the Winter
 
-An HTTP service on Postgres that tracks a farm's hay and plans how to feed it until the grass comes. SPEC.md describes it.
+An HTTP service on Postgres that tracks a farm's hay by cutting and place, and allows for weathering. It plans which bales to feed each herd on each day until the grass comes, and says how many can be sold, or must be bought, if the grass is late. NOTES.md has the rules that it goes by, and the questions that are still open.
+
+## Running it
+Postgres 14 or later has to be installed.
+
+    export FARMER_TOKEN=$(openssl rand -hex 16)
+    stet run        # serves http://127.0.0.1:8080, on a development database
+
+`stet release` builds it for real use. It then needs `DATABASE_URL` and `FARMER_TOKEN`, and also reads `HOST`, `PORT` and `HOSTS`.
+
+## A small farm
+In a second shell with the same `FARMER_TOKEN`, and with GNU `date`:
+
+```sh
+api() { curl -s -X "$1" "127.0.0.1:8080$2" -H "Authorization: Bearer $FARMER_TOKEN" ${3:+--json} ${3:+"$3"}; echo; }
+
+api POST /places '{"name":"North fence","cover":"open"}'
+api POST /cuttings '{"name":"Second alfalfa","baled_on":"2026-07-10","bale_lb":1200}'
+api POST /cuttings/1/tests '{"sampled_on":"2026-10-01","dry_matter_percent":86,"tdn_percent":60,"protein_percent":16}'
+api POST /stacks '{"cutting_id":1,"place_id":1,"row":1,"bales":20,"day":"2026-07-12"}'
+api POST /stacks '{"cutting_id":1,"place_id":1,"row":2,"bales":30,"day":"2026-07-12","cover":"tarp"}'
+api POST /herds '{"name":"Cows"}'
+for n in 0 1 2 3; do
+  api PUT "/herds/1/needs/$(date -d "$(date +%Y-%m-01) +$n month" +%Y-%m)" \
+    '{"stage":"near_calving","head":30,"daily_lb_per_head":28,"min_tdn_percent":58,"min_protein_percent":10}'
+done
+
+api POST /stacks/1/feed '{"herd_id":1,"bales":1}'
+api GET /stacks
+api GET "/plan?grass_on=$(date -d '+30 days' +%F)&days_late=0"     # there's hay to sell
+api GET "/plan?grass_on=$(date -d '+30 days' +%F)&days_late=30"    # there's hay to buy
+```
+
+## Routes
+Every call but `GET /healthz` takes a bearer token. The farmer may do everything, and anyone who's signed in may read all but the accounts. A write that's sent again with the same `idempotency-key` header counts once. Lists other than `/stacks` come in pages, by `limit` and `after`.
+
+| Route | Who writes | Body or query |
+|-|-|-|
+| `GET`, `POST /accounts` | farmer | `name`, `role` (`hand`, `adviser` or `farmer`) |
+| `POST`, `DELETE /accounts/:id/token` | farmer | Issues a new token, or revokes it |
+| `GET`, `POST /places` | hand | `name`, `cover` (`shed`, `tarp` or `open`) |
+| `GET`, `POST /cuttings` | hand | `name`, `baled_on`, `bale_lb` |
+| `PUT /cuttings/:id/weight` | hand | `bale_lb` |
+| `GET`, `POST /cuttings/:id/tests` | adviser | `sampled_on`, `dry_matter_percent`, `tdn_percent`, `protein_percent` |
+| `GET`, `POST /herds`, `DELETE /herds/:id` | adviser | `name` |
+| `GET /herds/:id/needs`, `PUT /herds/:id/needs/2027-03` | adviser | `stage` (`maintenance`, `growing`, `nursing` or `near_calving`), `head`, `daily_lb_per_head` (dry matter, with waste), `min_tdn_percent`, `min_protein_percent` |
+| `POST /stacks` | hand | `cutting_id`, `place_id`, `bales`, `day`, and optionally `row` (1) and `cover` (the place's) |
+| `POST /stacks/:id/move` | hand | `place_id`, `bales`, and optionally `row`, `cover` and `day` (today) |
+| `POST /stacks/:id/feed` | hand | `herd_id`, `bales`, and optionally `day` |
+| `POST /stacks/:id/discard` | hand | `bales`, and optionally `day` |
+| `POST /stacks/:id/sell` | farmer | The same |
+| `GET /entries`, `POST /entries/:id/undo` | hand, or the farmer for a sale | The record of those five, newest first |
+| `GET /stacks` | | The nourishment left in each stack, today or on a later `day` |
+| `GET /plan` | | `grass_on`, and optionally `days_late` (21) and `bought_dry_matter_lb` (1,000 a bale) |
+
+A place is one line of rows, with row 1 in front. Rows that can each be reached go in separate places, or share a row number. TDN is total digestible nutrients, which measures energy.
+
+A plan has `bales_for_sale`, `bales_to_buy` and `bales_reserved_for_calving`. `feedings` is the feeding order, `stacks` says what becomes of each stack, and `to_buy` says what quality is needed by when. If moving rows out of the way would save buying, it has `bales_to_buy_if_unblocked`. If `missing_needs` isn't empty, those months weren't planned for, and nothing is for sale.
+
+## What's proved, and what's tested
+These are proved of the calculations, for any stacks and needs:
+- A plan feeds whole bales that are there, in the order of their days, and never from a row with hay still in front of it. The hay is tested, and as good as the herd needs.
+- No bale is both fed and sold, and whatever is in front of a bale for sale is fed or sold too. Nothing is for sale if the plan has found a shortage or a missing month.
+- A move never gives back what a bale has lost, hay never improves with time, and better cover means less loss on every later day, until the bale would have been wholly spoiled.
+
+Checked on every call:
+- No herd goes short after a herd at a less needy stage has had hay that would suit it. The plan reserves more and starts again until that holds. That this always ends is only tested.
+- If all that's offered were sold today, today's plan would have nothing to buy.
+- The database refuses any write after which a stack's count disagrees with its entries, or that changes a stack's weathering.
+
+Only tested:
+- That each herd is fed enough each day, or else its shortage is found and bought for. Thousands of generated farms' plans are followed on paper, with separate arithmetic.
+- That spare hay is offered for sale at all.
+- Finding missing months, reading the records from the database, the pounds of nourishment, and the replies themselves, including `sell_from`.
+- Roles, hands who record at once, retries and crashes.
+
+The feeding order comes from rules of thumb, so `bales_to_buy` is enough, but isn't always the least possible. A farm that fills every quota gets a year's plan in about 3 seconds at most, as measured by test/largest_farm.py.
