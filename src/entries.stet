@@ -51,7 +51,7 @@ fn list_entries(reader: Reader, paging: Paging) -> Page<Entry> {
   db.page<Entry>(access.entries(reader), "id desc", paging.page())
 }
 
-type SomeBales = Bales where it >= 1, "must be 1 to 100000"
+type SomeBales = Int where 1 <= it <= hay.max_bales
 type RowNumber = Int where 1 <= it <= 1_000
 
 // `cover` is for a stack whose cover isn't its place's, as when one row of several has a tarp.
