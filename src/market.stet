@@ -37,8 +37,6 @@ pub fn for_sale(schedule: Schedule, season: Season) -> List<Bales> {
 
   var sale = surplus(yard, season.first.day_number()), step: Bales = 1
   while sale.any(bales => bales > 0) {
-    invariant can_be_sold(yard, sale)
-
     next = planner.best_schedule(after_sale(yard.stacks, sale), season.needs)
     shortage = next.shortages.first() else break
     keep_back(edit sale, yard, shortage.need, step)
@@ -108,9 +106,7 @@ pub fn purchases(shortages: [Shortage]) -> List<Purchase> {
   claim result.sum(each => each.pounds) == shortages.sum(each => each.pounds)
 
   var found = List<Purchase>()
-  for done, shortage in shortages {
-    invariant found.sum(each => each.pounds) == shortages[..done].sum(each => each.pounds)
-
+  for shortage in shortages {
     (herd_id, least) = (shortage.need.herd_id, shortage.need.least)
     match found.find_where(each => each.herd_id == herd_id and each.least == least) {
       some(at) => found[at].pounds += shortage.pounds

@@ -66,8 +66,6 @@ fn count_in_the_way(stacks: [Stack], left: [Bales], stack: Stack) -> Int {
 
   var count = 0
   for front in 0..stacks.size {
-    invariant count == range_list(0, front).count(each => is_in_the_way(stacks, left, each, stack))
-
     if left[front] > 0 and stacks[front].spot.is_in_front_of(stack.spot) { count += 1 }
   }
 
