@@ -1,4 +1,5 @@
 import ./samples { fair, good, need, poor, stack }
+import ./weathering { Exposure }
 
 fn in_order(stacks: [Stack], needs: [Need]) -> Schedule {
   fair_schedule(Yard(stacks), needs, List.filled_by(stacks.size, at => Size(at)))
@@ -44,4 +45,12 @@ test "good hay that's out of reach is no reason to give away what's in reach" {
 test "hay that's too poor for cows near calving isn't held for them" {
   fed = in_order([stack(1, 1, 10, poor)], [dry_cows, calving])
   expect fed.short_herds() == [3] and fed.bales_for(1) == 10
+}
+
+test "hay is held for cows near calving even if it won't last as long as their shortage" {
+  // A bale has 250 lb left on day 0, and none from day 250.
+  exposure = Exposure { cover: :open, since: 0, spoiled_before: 75_000 }
+  old_hay = Stack { ..stack(1, 1, 15, good), exposure }
+  fed = in_order([old_hay], [dry_cows, Need { ..calving, last: 259 }])
+  expect fed.bales_for(1) == 0 and fed.bales_for(3) == 15
 }
