@@ -1,16 +1,21 @@
 // Saves hay for the animals that will need it most. Whenever a schedule leaves a herd short after a
 // less needy one has had hay that would suit it, that hay is reserved and the days are run again.
+import time { DayNumber }
 import ./feeding { Schedule, Shortage }
 import ./hay { Need, Stack }
 import ./reserves { Limit, Reserves }
 import ./yard { Draw, Yard }
 
-// No herd goes short after a herd at a lower stage has had a bale that would have suited it.
+// No herd goes short on a day after a herd at a lower stage has had a bale that would suit it then.
 pub spec fn is_fair(schedule: Schedule) -> Bool {
   every shortage in schedule.shortages {
     every draw in schedule.yard.draws {
-      if draw.day <= shortage.last and Int(draw.need.stage) < Int(shortage.need.stage) {
-        not schedule.yard.stacks[draw.stack].suits(shortage.need, shortage.last)
+      every day: DayNumber {
+        if shortage.first <= day <= shortage.last
+            and draw.day <= day
+            and Int(draw.need.stage) < Int(shortage.need.stage) {
+          not schedule.yard.stacks[draw.stack].suits(shortage.need, day)
+        }
       }
     }
   }

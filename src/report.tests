@@ -144,7 +144,7 @@ fn Farm.audit_hunger(self, planned: Plan, need: Need, day: Int) {
   }
 
   for stack in @stacks {
-    if not is_good_enough(stack, need) or sound_pounds(stack, need.last) == 0 { continue }
+    if not is_good_enough(stack, need) or sound_pounds(stack, day) == 0 { continue }
     fed = planned.feedings.filter(
       each => each.stack_id == stack.id and each.day.day_number() <= day
     )
