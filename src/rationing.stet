@@ -42,8 +42,9 @@ fn deprives(yard: Yard, draw: Draw, shortage: Shortage) -> Bool {
   draw.need.stage.is_below(shortage.need.stage) and would_help(yard, draw, shortage)
 }
 
+// Hay never improves, so if it suits on any day of a shortage, it suits on the first.
 fn would_help(yard: Yard, draw: Draw, shortage: Shortage) -> Bool {
-  draw.day <= shortage.last and yard.stacks[draw.stack].suits(shortage.need, shortage.last)
+  draw.day <= shortage.last and yard.stacks[draw.stack].suits(shortage.need, shortage.first)
 }
 
 fn reserve_more(edit held: Reserves, schedule: Schedule) {
@@ -67,7 +68,12 @@ fn take_back(edit draws: List<Draw>, yard: Yard, shortage: Shortage) {
     if not deprives(yard, draws[at], shortage) { continue }
 
     per_bale = yard.stacks[draws[at].stack].pounds_per_bale(shortage.last)
-    bales = min(lacking.ceil_div(per_bale), draws[at].bales)
+    bales = if per_bale == 0 {
+      draws[at].bales
+    } else {
+      min(lacking.ceil_div(per_bale), draws[at].bales)
+    }
+
     draws[at].bales -= bales
     lacking -= bales * per_bale
   }
