@@ -2,12 +2,14 @@
 // how far the hay goes: a Yard and `fair_schedule` keep their rules in any order.
 import ./feeding { Schedule }
 import ./hay { Need, Stack }
+import ./idle_hay
 import ./nutrition { Stage }
 import ./rationing
 import ./yard { Yard }
 
 pub fn best_schedule(stacks: [Stack], needs: [Need]) -> Schedule {
   claim rationing.is_fair(result) and result.yard.stacks == stacks
+  claim idle_hay.leaves_none(result)
 
   start = Yard(stacks)
   use_counts: List<Size> = stacks.map(stack => needs.count(need => stack.is_as_good_as(need.least)))

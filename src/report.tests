@@ -136,7 +136,8 @@ fn Farm.need_on(self, herd_id: Int, day: Int) -> Need? {
   @needs.first_where(need => need.herd_id == herd_id and need.first <= day <= need.last)
 }
 
-// A hungry herd hasn't lost its hay to a less needy one. Cows near calving have none in reach.
+// A hungry herd hasn't lost its hay to a less needy one, and all that's in its reach is eaten in
+// the end. Cows near calving have none in reach.
 fn Farm.audit_hunger(self, planned: Plan, need: Need, day: Int) {
   var left = @stacks.map(stack => Int(stack.bales))
   for feeding in planned.feedings.filter(each => each.day.day_number() < day) {
@@ -153,9 +154,9 @@ fn Farm.audit_hunger(self, planned: Plan, need: Need, day: Int) {
       expect Int(eater.stage) >= Int(need.stage)
     }
 
-    if need.stage is :near_calving and @is_in_reach(stack, left) {
-      expect fed.sum(each => each.bales) == stack.bales
-    }
+    if not @is_in_reach(stack, left) { continue }
+    expect planned.stacks[stack.id].unused == 0
+    if need.stage is :near_calving { expect fed.sum(each => each.bales) == stack.bales }
   }
 }
 
@@ -165,6 +166,13 @@ fn Farm.after_sale(self, planned: Plan) -> Farm {
   rest.stacks.retain(stack => stack.bales > 0)
   for at in 0..rest.stacks.size { rest.stacks[at].id = at }
   rest
+}
+
+fn Farm.unblocked(self) -> Farm {
+  Farm {
+    ..self,
+    stacks: @stacks.map(stack => Stack { ..stack, spot: Spot { ..stack.spot, row: 1 } }),
+  }
 }
 
 fn Farm.audit(self) -> Plan {
@@ -189,6 +197,12 @@ fn Farm.audit(self) -> Plan {
 
   expect planned.stacks.all(line => line.for_sale == 0 or @is_in_reach(@stacks[line.id], left))
   expect planned.bales_for_sale == 0 or @after_sale(planned).plan().bales_to_buy == 0
+  if bales_lacking > 0 and self != @unblocked() {
+    if_unblocked = @unblocked().audit().bales_to_buy
+    expect planned.bales_to_buy_if_unblocked
+      == if if_unblocked < bales_lacking { some(if_unblocked) } else { none }
+  }
+
   planned
 }
 
