@@ -1,6 +1,8 @@
 // Goes through the days, and gives each herd whole bales until its day's need is met.
 import time { DayNumber }
 import ./hay { Bales, Need }
+import ./nutrition { Stage }
+import ./promises { Promises }
 import ./reserves { Reserves }
 import ./yard { Draw, Yard }
 
@@ -9,16 +11,24 @@ pub data Shortage { need: Need, first: DayNumber, last: DayNumber, pounds: Size 
 
 pub data Schedule { yard: Yard, shortages: List<Shortage> }
 
+// For each stage from the neediest down, so that a comparison puts the neediest first.
+pub fn Schedule.pounds_short(self) -> List<Int> {
+  Stage.all.reversed().map(stage => {
+    @shortages.filter(each => each.need.stage == stage).sum(each => Int(each.pounds))
+  })
+}
+
 // What a herd had left of its last bale at the end of `day`.
 data Leftover { stack: Size, pounds: Size, day: DayNumber }
 
 // `preferred` lists the stacks in the order in which to try them. On each day the herds that need
-// good feed most choose first.
+// good feed most choose first, and each is given what it was promised before it chooses.
 pub fn schedule(
   take start: Yard,
   needs: [Need],
   preferred: [Size],
   take held: Reserves,
+  take promised: Promises,
 ) -> Schedule {
   require start.draws.is_empty()
   claim result.yard.stacks == (old start).stacks
@@ -33,7 +43,7 @@ pub fn schedule(
 
     for need in neediest_first {
       if not need.first <= day <= need.last { continue }
-      lacking = feed_herd(edit yard, edit leftovers, edit held, need, day, preferred)
+      lacking = feed_herd(edit yard, edit leftovers, edit held, edit promised, need, day, preferred)
       if lacking > 0 { add_shortage(edit shortages, need, day, lacking) }
     }
   }
@@ -46,6 +56,7 @@ fn feed_herd(
   edit yard: Yard,
   edit leftovers: Map<Int, Leftover>,
   edit held: Reserves,
+  edit promised: Promises,
   need: Need,
   day: DayNumber,
   preferred: [Size],
@@ -59,28 +70,71 @@ fn feed_herd(
     lacking -= leftover.pounds
     if lacking <= 0 {
       leftovers[need.herd_id] = Leftover { ..leftover, pounds: -lacking, day }
-      return 0
     }
   }
 
-  // A draw can open a row that's earlier in `preferred`, so each search starts from the top.
-  while lacking > 0 {
-    stack = preferred.first_where(each => {
-      yard.can_feed(each, need, day) and held.allowed(each, need, day, wanted: 1) == 1
-    }) else return lacking
+  loop {
+    draw = promised_draw(yard, edit promised, need, day, lacking)
+      else free_draw(yard, edit held, promised, need, day, lacking, preferred)
+      else return max(lacking, 0)
+    yard.draw(draw)
 
-    per_bale = yard.stacks[stack].pounds_per_bale(day)
-    bales = held.allowed(stack, need, day, min(lacking.ceil_div(per_bale), yard.left[stack]))
-    held.use_up(stack, need, day, bales)
-    yard.draw(Draw { day, need, stack, bales })
-
-    lacking -= bales * per_bale
+    pounds = draw.bales * yard.stacks[draw.stack].pounds_per_bale(day)
+    lacking -= pounds
     if lacking <= 0 {
-      leftovers[need.herd_id] = Leftover { stack, pounds: -lacking, day }
+      // If the herd already had enough, the older hay may be poorer, and isn't counted on again.
+      leftovers[need.herd_id] = Leftover { stack: draw.stack, pounds: min(-lacking, pounds), day }
     }
   }
+}
 
-  0
+// A promise lapses if its row is now blocked, and its bales are then free for any herd.
+fn promised_draw(
+  yard: Yard,
+  edit promised: Promises,
+  need: Need,
+  day: DayNumber,
+  lacking: Int,
+) -> Draw? {
+  claim if result is some(draw) { draw.day == day and yard.can_draw(draw) }
+
+  while promised.take_due(need, day) is some(draw) {
+    if not yard.can_feed(draw.stack, need, day) { continue }
+    if draw.bales > yard.left[draw.stack] { panic("promised bales aren't given to others") }
+    if promised.terms is :regardless { return draw }
+    if lacking <= 0 { continue }
+
+    per_bale = yard.stacks[draw.stack].pounds_per_bale(day)
+    return Draw { ..draw, bales: min(lacking.ceil_div(per_bale), draw.bales) }
+  }
+
+  none
+}
+
+// A draw can open a row that's earlier in `preferred`, so each search starts from the top.
+fn free_draw(
+  yard: Yard,
+  edit held: Reserves,
+  promised: Promises,
+  need: Need,
+  day: DayNumber,
+  lacking: Int,
+  preferred: [Size],
+) -> Draw? {
+  claim if result is some(draw) { draw.day == day and yard.can_draw(draw) }
+
+  if lacking <= 0 { return none }
+  stack = try preferred.first_where(each => {
+    yard.can_feed(each, need, day)
+      and yard.left[each] > promised.bales[each]
+      and held.allowed(each, need, day, wanted: 1) == 1
+  })
+
+  per_bale = yard.stacks[stack].pounds_per_bale(day)
+  free = yard.left[stack] - promised.bales[stack]
+  bales = held.allowed(stack, need, day, min(lacking.ceil_div(per_bale), free))
+  held.use_up(stack, need, day, bales)
+  Draw { day, need, stack, bales }
 }
 
 // A herd finishes its bale the next day, unless it has come to need better hay.

@@ -1,8 +1,16 @@
 import ./hay { Stack }
+import ./promises { Terms }
 import ./samples { good, need, poor, stack }
 
-fn in_order(stacks: [Stack], needs: [Need]) -> Schedule {
-  schedule(Yard(stacks), needs, List.filled_by(stacks.size, at => Size(at)), Reserves(stacks.size))
+fn in_order(
+  stacks: [Stack],
+  needs: [Need],
+  draws: [Draw] = [],
+  terms: Terms = :if_needed,
+) -> Schedule {
+  preferred = List.filled_by(stacks.size, at => Size(at))
+  promised = Promises(stacks.size, draws, terms)
+  schedule(Yard(stacks), needs, preferred, Reserves(stacks.size), promised)
 }
 
 fn Schedule.days_and_stacks(self) -> List<(Int, Int)> {
@@ -37,4 +45,19 @@ test "when the hay runs out, the rest of the need is a shortage" {
   cows = need(1, 0, 4, :maintenance, poor)
   fed = in_order([stack(1, 1, 2, poor)], [cows])
   expect fed.shortages == [Shortage { need: cows, first: 2, last: 4, pounds: 5 * 990 - 1_999 }]
+}
+
+test "a promised bale waits for its herd, and the rest are free" {
+  (early, late) = (need(1, 0, 2, :nursing, poor), need(2, 3, 3, :maintenance, poor))
+  draws = [Draw { day: 3, need: late, stack: 0, bales: 1 }]
+  fed = in_order([stack(1, 1, 3, poor)], [early, late], draws, each(:if_needed, :regardless))
+  expect fed.days_and_stacks() == [(0, 0), (1, 0), (3, 0)]
+}
+
+test "the terms say whether a herd that has enough still gets its promised bale" {
+  calves = Need { ..need(1, 0, 3, :growing, poor), daily_lb: 300 }
+  stacks = [stack(1, 1, 2, poor)]
+  draws = [Draw { day: 1, need: calves, stack: 0, bales: 1 }]
+  expect in_order(stacks, [calves], draws, :if_needed).days_and_stacks() == [(0, 0), (3, 0)]
+  expect in_order(stacks, [calves], draws, :regardless).days_and_stacks() == [(0, 0), (1, 0)]
 }

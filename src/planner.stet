@@ -1,10 +1,10 @@
 // Chooses the order in which the stacks are fed. The choice is by rules of thumb, and only affects
-// how far the hay goes: a Yard and `fair_schedule` keep their rules in any order.
+// how far the hay goes: a Yard, rationing and idle_hay keep their rules in any order.
 import ./feeding { Schedule }
 import ./hay { Need, Stack }
 import ./idle_hay
-import ./nutrition { Stage }
-import ./rationing
+import ./rationing { Rationed }
+import ./reserves { Reserves }
 import ./yard { Yard }
 
 pub fn best_schedule(stacks: [Stack], needs: [Need]) -> Schedule {
@@ -12,22 +12,23 @@ pub fn best_schedule(stacks: [Stack], needs: [Need]) -> Schedule {
   claim idle_hay.leaves_none(result)
 
   start = Yard(stacks)
+  idle_hay.feed_out(start, needs, ration_in_best_order(start, needs))
+}
+
+pub fn ration_in_best_order(start: Yard, needs: [Need]) -> Rationed {
+  require start.draws.is_empty()
+  claim rationing.is_fair(result.schedule) and result.schedule.yard.stacks == start.stacks
+
+  stacks = start.stacks
   use_counts: List<Size> = stacks.map(stack => needs.count(need => stack.is_as_good_as(need.least)))
   thrifty = thrifty_order(stacks, use_counts)
-  plain = rationing.fair_schedule(start, needs, thrifty)
-  if plain.shortages.is_empty() { return plain }
+  plain = rationing.ration(start, needs, thrifty, Reserves(stacks.size))
+  if plain.schedule.shortages.is_empty() { return plain }
 
   digging = digging_order(stacks, use_counts, thrifty)
   if digging == thrifty { return plain }
-  dug = rationing.fair_schedule(start, needs, digging)
-  if pounds_short(dug) < pounds_short(plain) { dug } else { plain }
-}
-
-// For each stage from the neediest down, so that a comparison puts the neediest first.
-fn pounds_short(schedule: Schedule) -> List<Int> {
-  Stage.all.reversed().map(stage => {
-    schedule.shortages.filter(each => each.need.stage == stage).sum(each => Int(each.pounds))
-  })
+  dug = rationing.ration(start, needs, digging, Reserves(stacks.size))
+  if dug.schedule.pounds_short() < plain.schedule.pounds_short() { dug } else { plain }
 }
 
 // `use_counts` has how many of the needs each stack is good enough for. The hay with the fewest

@@ -3,6 +3,7 @@
 import time { DayNumber }
 import ./feeding { Schedule, Shortage }
 import ./hay { Need, Stack }
+import ./promises { Promises }
 import ./reserves { Limit, Reserves }
 import ./yard { Draw, Yard }
 
@@ -21,21 +22,30 @@ pub spec fn is_fair(schedule: Schedule) -> Bool {
   }
 }
 
+// A schedule, with the order and the reserves that led to it.
+pub data Rationed { schedule: Schedule, preferred: List<Size>, held: Reserves }
+
 // This ends, because each round sets a limit below what the last one took, and none is ever raised.
-pub fn fair_schedule(start: Yard, needs: [Need], preferred: [Size]) -> Schedule {
+pub fn ration(start: Yard, needs: [Need], preferred: [Size], take held: Reserves) -> Rationed {
   require start.draws.is_empty()
-  claim is_fair(result) and result.yard.stacks == start.stacks
+  claim is_fair(result.schedule) and result.schedule.yard.stacks == start.stacks
 
-  var held = Reserves(start.stacks.size)
   loop {
-    schedule = feeding.schedule(start, needs, preferred, held)
-    is_anyone_deprived = schedule.shortages.any(shortage => {
-      schedule.yard.draws.any(draw => deprives(schedule.yard, draw, shortage))
-    })
+    schedule = feeding.schedule(start, needs, preferred, held, Promises(start.stacks.size))
+    if not is_anyone_deprived(schedule) {
+      return Rationed { schedule, preferred: copy preferred, held }
+    }
 
-    if not is_anyone_deprived { return schedule }
     reserve_more(edit held, schedule)
   }
+}
+
+pub fn is_anyone_deprived(schedule: Schedule) -> Bool {
+  claim result or is_fair(schedule)
+
+  schedule.shortages.any(shortage => {
+    schedule.yard.draws.any(draw => deprives(schedule.yard, draw, shortage))
+  })
 }
 
 fn deprives(yard: Yard, draw: Draw, shortage: Shortage) -> Bool {

@@ -2,7 +2,8 @@ import ./samples { fair, good, need, poor, stack }
 import ./weathering { Exposure }
 
 fn in_order(stacks: [Stack], needs: [Need]) -> Schedule {
-  fair_schedule(Yard(stacks), needs, List.filled_by(stacks.size, at => Size(at)))
+  preferred = List.filled_by(stacks.size, at => Size(at))
+  ration(Yard(stacks), needs, preferred, Reserves(stacks.size)).schedule
 }
 
 fn Schedule.bales_for(self, herd_id: Int) -> Int {

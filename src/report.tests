@@ -1,58 +1,10 @@
 // Follows a plan on paper, as a hand would, with arithmetic of its own, and checks what comes of
 // it.
-import random
 import server/row_ids { Id }
+import ./farms { Farm, period_days, periods, qualities, random_farm }
 import ./hay { Need }
-import ./nutrition { Analysis, Percent, Stage }
-import ./weathering { Cover, Exposure }
-
-const period_days = 6
-const periods = 3
-
-const qualities = [
-  Quality { tdn_percent: 50, protein_percent: 7 },
-  Quality { tdn_percent: 55, protein_percent: 12 },
-  Quality { tdn_percent: 58, protein_percent: 9 },
-  Quality { tdn_percent: 60, protein_percent: 12 },
-]
-
-data Farm { stacks: List<Stack>, needs: List<Need>, herd_count: Size }
-
-fn random_farm(seed: u64) -> Farm {
-  var rng = random.new(seed)
-  stacks = List.filled_by(rng.below(10), id => random_stack(edit rng, id))
-  herd_count = rng.below(4)
-  var needs = List<Need>()
-  for period in 0..periods {
-    for herd_id in 0..herd_count {
-      if rng.below(6) == 0 { continue }
-      needs.push(Need {
-        herd_id,
-        first: period * period_days,
-        last: (period + 1) * period_days - 1,
-        stage: Stage.all[rng.below(4)],
-        daily_lb: 100 + rng.below(1_500),
-        least: qualities[rng.below(4)],
-      })
-    }
-  }
-
-  Farm { stacks, needs, herd_count }
-}
-
-// A few are untested, and a few spoil altogether while the plan runs.
-fn random_stack(edit rng: random.Rng, id: Int) -> Stack {
-  analysis = Analysis { dry_matter_percent: 80, quality: qualities[rng.below(4)] }
-  spoiled_before = if rng.below(15) == 0 { 99_000 } else { rng.below(30_000) }
-  Stack {
-    id,
-    spot: Spot { place_id: rng.below(3), row: 1 + rng.below(3) },
-    bales: 1 + rng.below(25),
-    bale_lb: u16(500 + 5 * rng.below(200)),
-    exposure: Exposure { cover: Cover.all[rng.below(3)], since: 0, spoiled_before },
-    analysis: if rng.below(15) == 0 { none } else { analysis },
-  }
-}
+import ./idle_hay
+import ./yard { Yard }
 
 fn Farm.plan(self) -> Plan {
   named = @stacks.map(stack => Named { stack, cutting: "", place: "" })
@@ -116,7 +68,9 @@ fn Farm.audit_herd(self, planned: Plan, herd_id: Int) -> List<Int> {
       stack = @stacks[feeding.stack_id]
       expect is_good_enough(stack, need)
       in_feeder += feeding.bales * sound_pounds(stack, day)
-      expect in_feeder - sound_pounds(stack, day) < need.daily_lb  // No bale is opened for nothing.
+
+      // No bale is opened for nothing.
+      expect in_feeder - sound_pounds(stack, day) < need.daily_lb or @needs_last_resort()
       last_fed = stack.id
     }
 
@@ -127,9 +81,18 @@ fn Farm.audit_herd(self, planned: Plan, herd_id: Int) -> List<Int> {
     }
 
     in_feeder = max(in_feeder - need.daily_lb, 0)
+    if given.last() is some(newest) {
+      in_feeder = min(in_feeder, newest.bales * sound_pounds(@stacks[newest.stack_id], day))
+    }
   }
 
   lacking
+}
+
+// About one of these farms in 50,000 does, and may then have a bale put out early.
+fn Farm.needs_last_resort(self) -> Bool {
+  start = Yard(@stacks)
+  idle_hay.feed_out_as_needed(start, @needs, planner.ration_in_best_order(start, @needs)) is none
 }
 
 fn Farm.need_on(self, herd_id: Int, day: Int) -> Need? {
@@ -214,7 +177,9 @@ test "the first few thousand farms pass the audit, and many have hay to sell or 
   set_time_limit(120s)
   var sellers = 0, buyers = 0
   for seed in 0..3_000 {
-    planned = random_farm(u64(seed)).audit()
+    farm = random_farm(u64(seed))
+    expect not farm.needs_last_resort()
+    planned = farm.audit()
     if planned.bales_for_sale > 0 and not planned.feedings.is_empty() { sellers += 1 }
     if planned.bales_to_buy > 0 { buyers += 1 }
   }
@@ -226,4 +191,17 @@ test "the first few thousand farms pass the audit, and many have hay to sell or 
 test "a sale is trimmed where the next plan would otherwise go short" {
   planned = random_farm(each(5_851, 8_476, 18_844)).audit()
   expect planned.bales_for_sale > 0 and planned.stacks.any(line => line.unused > 0)
+}
+
+// On these farms, topping up one herd would leave a row blocked when another needs it.
+test "hay is rationed again rather than put out early" {
+  farm = random_farm(each(3_133, 3_348, 10_220))
+  expect not farm.needs_last_resort()
+  _ = farm.audit()
+}
+
+test "idle hay is fed even where that has to put a bale out early" {
+  farm = random_farm(each(55_284, 195_627, 278_256))
+  expect farm.needs_last_resort()
+  _ = farm.audit()
 }

@@ -44,3 +44,10 @@ pub fn Reserves.use_up(edit self, stack: Size, need: Need, day: DayNumber, bales
     if limit.applies_to(need, day) { limit.bales -= bales }
   }
 }
+
+// Raises each limit that applies to a need on `day`.
+pub fn Reserves.release(edit self, stack: Size, need: Need, day: DayNumber, bales: Bales) {
+  for edit limit in @limits[stack] {
+    if limit.applies_to(need, day) { limit.bales += bales }
+  }
+}

@@ -86,9 +86,14 @@ pub fn Yard.can_feed(self, stack: Size, need: Need, day: DayNumber) -> Bool {
   @left[stack] > 0 and not @is_blocked(stack) and @stacks[stack].suits(need, day)
 }
 
+pub spec fn Yard.can_draw(self, draw: Draw) -> Bool {
+  draw.stack < @stacks.size
+    and @can_feed(draw.stack, draw.need, draw.day)
+    and draw.bales <= @left[draw.stack]
+}
+
 pub fn Yard.draw(edit self, draw: Draw) {
-  proved require draw.stack < @stacks.size and @can_feed(draw.stack, draw.need, draw.day)
-  proved require draw.bales <= @left[draw.stack]
+  proved require @can_draw(draw)
   proved require if @draws.last() is some(last) { last.day <= draw.day }
   claim @draws == old @draws + [draw] and @stacks == old @stacks
 
