@@ -18,6 +18,16 @@ pub fn Schedule.pounds_short(self) -> List<Int> {
   })
 }
 
+// The stacks that still have hay, and those of them that aren't blocked, in order of preference.
+// They only change when a stack is emptied, and are searched many times a day.
+data Choices { remaining: List<Size>, in_reach: List<Size> }
+
+fn Choices.new(yard: Yard, preferred: [Size]) -> Choices {
+  remaining = preferred.filter(stack => yard.left[stack] > 0)
+  in_reach = remaining.filter(stack => not yard.is_blocked(stack))
+  Choices { remaining, in_reach }
+}
+
 // What a herd had left of its last bale at the end of `day`.
 data Leftover { stack: Size, pounds: Size, day: DayNumber }
 
@@ -36,6 +46,7 @@ pub fn schedule(
   var yard = start, leftovers = Map<Int, Leftover>(), shortages = List<Shortage>()
   first = needs.map(need => need.first).min() else return Schedule { yard, shortages }
   last = needs.map(need => need.last).max() else panic("there's a need")
+  var choices = Choices(yard, preferred)
   neediest_first = needs.sorted_by(need => -Int(need.stage))
 
   for day in first..last + 1 {
@@ -43,7 +54,8 @@ pub fn schedule(
 
     for need in neediest_first {
       if not need.first <= day <= need.last { continue }
-      lacking = feed_herd(edit yard, edit leftovers, edit held, edit promised, need, day, preferred)
+      lacking =
+        feed_herd(edit yard, edit leftovers, edit held, edit promised, edit choices, need, day)
       if lacking > 0 { add_shortage(edit shortages, need, day, lacking) }
     }
   }
@@ -57,9 +69,9 @@ fn feed_herd(
   edit leftovers: Map<Int, Leftover>,
   edit held: Reserves,
   edit promised: Promises,
+  edit choices: Choices,
   need: Need,
   day: DayNumber,
-  preferred: [Size],
 ) -> Size {
   proved require if yard.draws.last() is some(draw) { draw.day <= day }
   claim if yard.draws.last() is some(draw) { draw.day <= day }
@@ -75,9 +87,10 @@ fn feed_herd(
 
   loop {
     draw = promised_draw(yard, edit promised, need, day, lacking)
-      else free_draw(yard, edit held, promised, need, day, lacking, preferred)
+      else free_draw(yard, edit held, promised, need, day, lacking, choices.in_reach)
       else return max(lacking, 0)
     yard.draw(draw)
+    if yard.left[draw.stack] == 0 { choices = Choices(yard, choices.remaining) }
 
     pounds = draw.bales * yard.stacks[draw.stack].pounds_per_bale(day)
     lacking -= pounds

@@ -120,7 +120,7 @@ fn hold_for_neediest(stacks: [Stack], shortages: [Shortage]) -> Reserves {
   var held = Reserves(stacks.size)
   for shortage in shortages {
     for at, stack in stacks {
-      if not stack.suits(shortage.need, shortage.first) { continue }
+      if not rationing.would_help(stack, shortage) { continue }
       held.add(at, Limit { held_for: shortage.need.stage, through: shortage.last, bales: 0 })
     }
   }

@@ -49,33 +49,44 @@ pub fn is_anyone_deprived(schedule: Schedule) -> Bool {
 }
 
 fn deprives(yard: Yard, draw: Draw, shortage: Shortage) -> Bool {
-  draw.need.stage.is_below(shortage.need.stage) and would_help(yard, draw, shortage)
+  draw.need.stage.is_below(shortage.need.stage)
+    and draw.day <= shortage.last
+    and would_help(yard.stacks[draw.stack], shortage)
 }
 
 // Hay never improves, so if it suits on any day of a shortage, it suits on the first.
-fn would_help(yard: Yard, draw: Draw, shortage: Shortage) -> Bool {
-  draw.day <= shortage.last and yard.stacks[draw.stack].suits(shortage.need, shortage.first)
+pub fn would_help(stack: Stack, shortage: Shortage) -> Bool {
+  stack.suits(shortage.need, shortage.first)
 }
 
 fn reserve_more(edit held: Reserves, schedule: Schedule) {
-  var draws = schedule.yard.draws
+  yard = schedule.yard
+  var draws = yard.draws
   for shortage in schedule.shortages.sorted_by(each => -Int(each.need.stage)) {
-    take_back(edit draws, schedule.yard, shortage)
+    if shortage.need.stage is :maintenance { break }  // No herd is less needy.
+
+    helps = yard.stacks.map(stack => would_help(stack, shortage))
+    in_time = draws.partition_point(draw => draw.day <= shortage.last)
+    take_back(edit draws[..in_time], yard, shortage, helps)
 
     // Every stack that would help is limited, and not only those that gave bales back. Otherwise
     // the other herds would move on to the next of them, and it would take a round for each.
-    for stack, bales in left_to_others(draws, schedule.yard, shortage) {
+    for stack, left in left_to_others(draws[..in_time], yard, shortage) {
+      if not helps[stack] { continue }
+      bales = left else continue
       held.add(stack, Limit { held_for: shortage.need.stage, through: shortage.last, bales })
     }
   }
 }
 
 // Takes the latest bales first, since they're the least likely to have opened a row for anyone.
-fn take_back(edit draws: List<Draw>, yard: Yard, shortage: Shortage) {
+fn take_back(edit draws: [Draw], yard: Yard, shortage: Shortage, helps: [Bool]) {
   var lacking: Int = shortage.pounds
   for at in reverse 0..draws.size {
     if lacking <= 0 { return }
-    if not deprives(yard, draws[at], shortage) { continue }
+    if not (helps[draws[at].stack] and draws[at].need.stage.is_below(shortage.need.stage)) {
+      continue
+    }
 
     per_bale = yard.stacks[draws[at].stack].pounds_per_bale(shortage.last)
     bales = if per_bale == 0 {
@@ -89,13 +100,12 @@ fn take_back(edit draws: List<Draw>, yard: Yard, shortage: Shortage) {
   }
 }
 
-// For each stack that would help with the shortage, the bales that less needy herds still get.
-fn left_to_others(draws: [Draw], yard: Yard, shortage: Shortage) -> Map<Size, Int> {
-  var bales = Map<Size, Int>()
+// For each stack that's drawn from, the bales that less needy herds still get.
+fn left_to_others(draws: [Draw], yard: Yard, shortage: Shortage) -> List<Int?> {
+  var bales: List<Int?> = List.filled(yard.stacks.size, none)
   for draw in draws {
-    if not would_help(yard, draw, shortage) { continue }
     is_less_needy = draw.need.stage.is_below(shortage.need.stage)
-    bales.get_or_insert(draw.stack, 0) += if is_less_needy { draw.bales } else { 0 }
+    bales[draw.stack] = (bales[draw.stack] else 0) + if is_less_needy { draw.bales } else { 0 }
   }
 
   bales
