@@ -67,7 +67,22 @@ def plan():
     print(f"{time.monotonic() - started:.2f} s, {len(found['feedings'])} feedings,",
           f"{found['bales_for_sale']} to sell, {found['bales_to_buy']} to buy", flush=True)
     assert len(found["stacks"]) == 1000 and not found["missing_needs"]
+    check_no_hay_is_idle(found)
     return found
+
+
+def check_no_hay_is_idle(found):
+    """Hay that's left unused is too poor, or still blocked, on the day when a purchase is needed."""
+    quality = {stack["id"]: stack["quality"] for stack in call("GET", "/stacks")["stacks"]}
+    for stack in found["stacks"]:
+        if not stack["unused"] or stack["stays_blocked"]:
+            continue
+        days_blocked = [feeding["day"] for feeding in found["feedings"]
+                        if feeding["place"] == stack["place"] and feeding["row"] < stack["row"]]
+        last_blocked = max(days_blocked, default="")
+        for bought in found["to_buy"]:
+            suits = all(quality[stack["id"]][name] >= least for name, least in bought["at_least"].items())
+            assert not suits or bought["needed_by"] <= last_blocked, (stack, bought)
 
 
 # The audit log has a line for each of the thousands of writes, which would bury a failure.
