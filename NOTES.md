@@ -1,33 +1,33 @@
 # Notes
 
 ## Open questions
-SPEC.md leaves these open. Each says what the program does until the owner decides.
-
-- **How fast does hay spoil on this farm?** Every 30 days it loses 0.45% of what it was baled with in the shed, 1.2% under a tarp and 3% in the open. These are rules of thumb for round bales, not measurements.
-- **What does weathering take?** A share of each bale, which is then worth nothing. The rest keeps the quality of its cutting's feed test, so the adviser should sample sound hay.
-- **Which cows are near calving?** Those that the adviser marks so, month by month. No calving dates are kept.
-- **May poor hay be sold while good hay must be bought?** No. Nothing is for sale while any herd goes short.
-- **Should the service refuse a record that goes against the plan,** such as a sale of reserved hay, or a feeding from a blocked row? It doesn't. A record says what happened, and the next plan starts from there.
+- **May a bale be put out before a herd has finished the one before, if the plan finds no other way to keep rule 5?** It is, until the owner decides. The herds that get the idle hay then keep their other feedings on the same days, so that rows still open on time, and what's left of the older bale isn't counted on. Fewer than 1 in 100 generated farms needed this, and the small ones far less often.
 
 ## Rules that must always hold
 1. Hay that my cows near calving need is never declared for sale, and they never go short because another herd got it.
 2. A plan never sends a hand to a row that still has hay in front of it.
 3. A plan uses whole bales that I really have, and none of them twice.
 4. Every herd gets enough hay that's good enough every day until the grass comes, or the plan tells me what to buy.
-5. Moving a bale under cover slows its losses, and never gives back what it has lost.
-6. The count of each stack agrees with what was recorded, even when two hands record at once or one sends a record twice.
-7. Only the adviser and I enter tests and needs, only the hands and I record bales, and only I record a sale.
+5. I'm never told to buy hay for a day on which that herd could have had a bale that the plan leaves unused. A herd goes short on a day only if every stack that suits it, and that nothing blocks that morning, is fed out by the end of the plan. The same goes for `bales_to_buy_if_unblocked`.
+6. Moving a bale under cover slows its losses, and never gives back what it has lost.
+7. The count of each stack agrees with what was recorded, even when two hands record at once or one sends a record twice.
+8. Only the adviser and I enter tests and needs, only the hands and I record bales, and only I record a sale.
 
 ## Other rules
 - "Today" is the date in Iowa. Nothing can be recorded for a later day, or from before its hay was baled or its stack was made.
+- Every 30 days, hay loses 0.45% of what it was baled with in the shed, 1.2% under a tarp and 3% in the open.
+- Weathering takes a share of each bale, which is then worth nothing. The rest keeps the quality of its cutting's feed test, so the adviser should sample sound hay.
 - Bales weather as in the open from the day they're baled to the day they're stacked. For hay that's bought, enter the day of its delivery as both.
 - A cutting's test is the one with the latest sample, and of two on one day, the later entry. Hay with no test, or that's wholly spoiled, is neither fed nor sold, and blocks what's behind it.
 - Moved bales become a new stack. To put a tarp on a row, move its bales to the same place and row with that cover.
 - An entry that made a stack can only be undone once those that took from that stack have been.
+- A record that goes against the plan, such as a sale of reserved hay or a feeding from a blocked row, is accepted. It says what happened, and the next plan starts from there.
+- Cows are near calving in the months that the adviser marks so. No calving dates are kept.
 - A plan runs from today through the day before the late grass, which is at most 366 days. It takes the feeders to be empty this morning, and every herd to live on grass afterward, even if it's calving.
 - A herd finishes an opened bale over the next days, unless it comes to need better hay. Herds don't share a bale, and one doesn't weather once it's opened.
 - Hay that suits the fewest needs is fed first, then what's spoiling fastest, and then the poorest. If that leaves a herd short, the plan also tries feeding first the rows that block better hay.
-- When hay is short, it goes to herds near calving, then nursing, then growing, and then those on maintenance.
+- When hay is short, it goes to herds near calving, then nursing, then growing, and then those on maintenance. Hay that was held for a needier herd, and that it won't eat, goes to the herds that are short in the same order.
+- Nothing is for sale while any herd goes short, not even hay that's too poor for that herd.
 - A plan never moves bales. Reserved hay in a front row blocks the rows behind it, even if another herd has to have hay bought for it.
 - A month in which a herd needs no hay is entered with a `head` of 0.
 - Bales to buy are rounded up for each herd and quality, and aren't weathered.

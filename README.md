@@ -67,11 +67,13 @@ These are proved of the calculations, for any stacks and needs:
 
 Checked on every call:
 - No herd goes short after a herd at a less needy stage has had hay that would suit it. The plan reserves more and starts again until that holds. That this always ends is only tested.
+- A herd goes short on a day only if every stack that suits it, and that nothing blocks that morning, is fed out by the end of the plan. The same goes for the plan behind `bales_to_buy_if_unblocked`. The plan hands out what's left until that holds, and never so that the neediest stage it affects lacks more than before. That it always gets there is only tested.
 - If all that's offered were sold today, today's plan would have nothing to buy.
 - The database refuses any write after which a stack's count disagrees with its entries, or that changes a stack's weathering.
 
 Only tested:
 - That each herd is fed enough each day, or else its shortage is found and bought for. Thousands of generated farms' plans are followed on paper, with separate arithmetic.
+- That no bale is put out before it's needed, apart from the rare case at the top of NOTES.md.
 - That spare hay is offered for sale at all.
 - Finding missing months, reading the records from the database, the pounds of nourishment, and the replies themselves, including `sell_from`.
 - Roles, hands who record at once, retries and crashes.
