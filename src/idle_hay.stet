@@ -174,7 +174,6 @@ fn first_clear_days(yard: Yard) -> List<Int> {
 
   var fed_before = List.filled(yard.stacks.size, Int.min_value())
   for draw in yard.draws {
-    invariant fed_before.size == yard.stacks.size
     invariant every at in 0..yard.stacks.size {
       every day: DayNumber {
         if is_fed_before(yard, at, day) { fed_before[at] <= day }
