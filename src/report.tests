@@ -1,16 +1,16 @@
 // Follows a plan on paper, as a hand would, with arithmetic of its own, and checks what comes of
 // it.
 import server/row_ids { Id }
-import ./farms { Farm, period_days, periods, qualities, random_farm }
+import ./farms { Farm, random_farm, recorded_farm }
 import ./hay { Need }
 import ./idle_hay
+import ./nutrition { Stage }
 import ./yard { Yard }
 
 fn Farm.plan(self) -> Plan {
   named = @stacks.map(stack => Named { stack, cutting: "", place: "" })
   on_farm = List.filled_by(@herd_count, id => Herd { id: Id(id), name: "" })
-  (first, last) = (Date.from_day_number(0), Date.from_day_number(periods * period_days - 1))
-  plan(named, on_farm, Season { first, last, needs: @needs, gaps: [] }, 100)
+  plan(named, on_farm, @season, @bought_lb)
 }
 
 fn sound_pounds(stack: Stack, day: Int) -> Int {
@@ -20,8 +20,9 @@ fn sound_pounds(stack: Stack, day: Int) -> Int {
     :open => 100
   }
 
-  sound = 100_000 - stack.exposure.spoiled_before - rate * day
-  max(Int(stack.bale_lb) * 4 / 5 * sound / 100_000, 0)
+  found = stack.analysis else return 0
+  sound = 100_000 - stack.exposure.spoiled_before - rate * (day - stack.exposure.since)
+  max(Int(stack.bale_lb) * found.dry_matter_percent.units / 1_000 * sound / 100_000, 0)
 }
 
 fn is_good_enough(stack: Stack, need: Need) -> Bool {
@@ -38,27 +39,51 @@ fn Farm.is_in_reach(self, stack: Stack, left: [Int]) -> Bool {
   })
 }
 
-// Returns the bales that are left in each stack.
-fn Farm.audit_feedings(self, planned: Plan) -> List<Int> {
+// What the feedings do to one stack. A day that never comes is none.
+data Fate {
+  left: Int,
+  first_fed_to: Map<Stage, Int> = Map(),
+  last_fed: Int? = none,
+  in_reach_from: Int? = none,  // The first morning with nothing in front of it.
+}
+
+fn Farm.audit_feedings(self, planned: Plan) -> List<Fate> {
+  var fates = @stacks.map(stack => Fate { left: stack.bales })
   var left = @stacks.map(stack => Int(stack.bales))
+  @note_reach(edit fates, left, @season.first.day_number())
   expect planned.feedings.map(each => each.day).is_sorted()
   for feeding in planned.feedings {
-    expect @is_in_reach(@stacks[feeding.stack_id], left)
-    expect 1 <= feeding.bales <= left[feeding.stack_id]
-    left[feeding.stack_id] -= feeding.bales
+    (id, day) = (feeding.stack_id, feeding.day.day_number())
+    expect fates[id].in_reach_from is not none
+    expect 1 <= feeding.bales <= left[id]
+    eater = @need_on(feeding.herd_id, day) else panic("only needs are fed")
+    expect is_good_enough(@stacks[id], eater) and sound_pounds(@stacks[id], day) > 0
+
+    left[id] -= feeding.bales
+    fates[id].left = left[id]
+    fates[id].last_fed = day
+    _ = fates[id].first_fed_to.get_or_insert(eater.stage, day)
+    if left[id] == 0 { @note_reach(edit fates, left, day + 1) }
   }
 
-  left
+  fates
+}
+
+fn Farm.note_reach(self, edit fates: [Fate], left: [Int], morning: Int) {
+  for stack in @stacks {
+    if fates[stack.id].in_reach_from is none and @is_in_reach(stack, left) {
+      fates[stack.id].in_reach_from = morning
+    }
+  }
 }
 
 // Returns the pounds that a herd lacks, for each quality.
-fn Farm.audit_herd(self, planned: Plan, herd_id: Int) -> List<Int> {
-  var lacking: List<Int> = List.filled(qualities.size, 0), in_feeder = 0, last_fed: Int? = none
-  for day in 0..periods * period_days {
-    given =
-      planned.feedings.filter(each => each.herd_id == herd_id and each.day.day_number() == day)
+fn Farm.audit_herd(self, planned: Plan, fates: [Fate], herd_id: Int) -> Map<Quality, Int> {
+  var lacking = Map<Quality, Int>(), in_feeder = 0, last_fed: Int? = none
+  by_day = planned.feedings.filter(each => each.herd_id == herd_id).group_by(each => each.day)
+  for date in @season.first.through(@season.last) {
+    (day, given) = (date.day_number(), by_day.get(date) else [])
     need = @need_on(herd_id, day) else {
-      expect given.is_empty()
       in_feeder = 0
       continue
     }
@@ -66,7 +91,6 @@ fn Farm.audit_herd(self, planned: Plan, herd_id: Int) -> List<Int> {
     if last_fed is some(id) and not is_good_enough(@stacks[id], need) { in_feeder = 0 }
     for feeding in given {
       stack = @stacks[feeding.stack_id]
-      expect is_good_enough(stack, need)
       in_feeder += feeding.bales * sound_pounds(stack, day)
 
       // No bale is opened for nothing.
@@ -75,9 +99,8 @@ fn Farm.audit_herd(self, planned: Plan, herd_id: Int) -> List<Int> {
     }
 
     if in_feeder < need.daily_lb {
-      lacking[qualities.find(need.least) else panic("it's one of them")] += need.daily_lb
-        - in_feeder
-      @audit_hunger(planned, need, day)
+      lacking.get_or_insert(need.least, 0) += need.daily_lb - in_feeder
+      @audit_hunger(fates, need, day)
     }
 
     in_feeder = max(in_feeder - need.daily_lb, 0)
@@ -101,25 +124,15 @@ fn Farm.need_on(self, herd_id: Int, day: Int) -> Need? {
 
 // A hungry herd hasn't lost its hay to a less needy one, and all that's in its reach is eaten in
 // the end. Cows near calving have none in reach.
-fn Farm.audit_hunger(self, planned: Plan, need: Need, day: Int) {
-  var left = @stacks.map(stack => Int(stack.bales))
-  for feeding in planned.feedings.filter(each => each.day.day_number() < day) {
-    left[feeding.stack_id] -= feeding.bales
-  }
-
+fn Farm.audit_hunger(self, fates: [Fate], need: Need, day: Int) {
   for stack in @stacks {
     if not is_good_enough(stack, need) or sound_pounds(stack, day) == 0 { continue }
-    fed = planned.feedings.filter(
-      each => each.stack_id == stack.id and each.day.day_number() <= day
-    )
-    for feeding in fed {
-      eater = @need_on(feeding.herd_id, feeding.day.day_number()) else panic("only needs are fed")
-      expect Int(eater.stage) >= Int(need.stage)
-    }
+    fate = fates[stack.id]
+    expect fate.first_fed_to.all((stage, fed_on) => fed_on > day or Int(stage) >= Int(need.stage))
 
-    if not @is_in_reach(stack, left) { continue }
-    expect planned.stacks[stack.id].unused == 0
-    if need.stage is :near_calving { expect fed.sum(each => each.bales) == stack.bales }
+    if not (fate.in_reach_from is some(morning) and morning <= day) { continue }
+    expect fate.left == 0
+    if need.stage is :near_calving { expect fate.last_fed is some(emptied) and emptied <= day }
   }
 }
 
@@ -140,18 +153,21 @@ fn Farm.unblocked(self) -> Farm {
 
 fn Farm.audit(self) -> Plan {
   planned = @plan()
-  var left = @audit_feedings(planned), bales_lacking = 0
+  fates = @audit_feedings(planned)
+  var left = fates.map(fate => fate.left), bales_lacking = 0
   for herd_id in 0..@herd_count {
-    for at, pounds in @audit_herd(planned, herd_id) {
-      bought =
-        planned.to_buy.filter(each => each.herd_id == herd_id and each.at_least == qualities[at])
-      expect bought.sum(each => each.bales) == (pounds + 99) / 100
-      bales_lacking += (pounds + 99) / 100
+    for least, pounds in @audit_herd(planned, fates, herd_id) {
+      bales = (pounds + @bought_lb - 1) / @bought_lb
+      bought = planned.to_buy.filter(each => each.herd_id == herd_id and each.at_least == least)
+      expect bought.map(each => each.bales) == [bales]
+      bales_lacking += bales
     }
   }
 
   expect planned.bales_to_buy == bales_lacking
-  expect planned.bales_for_sale == 0 or bales_lacking == 0
+  expect planned.to_buy.sum(each => each.bales) == bales_lacking
+  expect planned.missing_needs == @gaps
+  expect planned.bales_for_sale == 0 or (bales_lacking == 0 and @gaps.is_empty())
   for line in planned.stacks {
     expect line.for_sale + line.unused == left[line.id] and line.unused >= 0
     expect line.for_calving + line.for_other_herds + left[line.id] == line.bales
@@ -185,6 +201,24 @@ test "the first few thousand farms pass the audit, and many have hay to sell or 
   }
 
   expect sellers > 300 and buyers > 300
+}
+
+test "so can a plan that's made from monthly records" (seed: u64) {
+  set_time_limit(120s)
+  _ = recorded_farm(seed).audit()
+}
+
+test "farms with monthly records pass the audit, and many sell, buy or have a month missing" {
+  set_time_limit(120s)
+  var sellers = 0, buyers = 0, unfinished = 0
+  for seed in 0..500 {
+    planned = recorded_farm(u64(seed)).audit()
+    if planned.bales_for_sale > 0 and not planned.feedings.is_empty() { sellers += 1 }
+    if planned.bales_to_buy > 0 { buyers += 1 }
+    if planned.bales_to_buy == 0 and not planned.missing_needs.is_empty() { unfinished += 1 }
+  }
+
+  expect sellers > 100 and buyers > 100 and unfinished > 10
 }
 
 // If these farms sold all that they don't feed, their next plans would ask for hay.
