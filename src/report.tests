@@ -31,17 +31,18 @@ fn is_good_enough(stack: Stack, need: Need) -> Bool {
     and found.protein_percent >= need.least.protein_percent
 }
 
+fn stands_before(front: Stack, back: Stack) -> Bool {
+  front.spot.place_id == back.spot.place_id and front.spot.row < back.spot.row
+}
+
 fn Farm.is_in_reach(self, stack: Stack, left: [Int]) -> Bool {
-  @stacks.all(other => {
-    other.spot.place_id != stack.spot.place_id
-      or other.spot.row >= stack.spot.row
-      or left[other.id] == 0
-  })
+  @stacks.all(other => left[other.id] == 0 or not stands_before(other, stack))
 }
 
 // What the feedings do to one stack. A day that never comes is none.
 data Fate {
   left: Int,
+  for_calving: Int = 0,
   first_fed_to: Map<Stage, Int> = Map(),
   last_fed: Int? = none,
   in_reach_from: Int? = none,  // The first morning with nothing in front of it.
@@ -62,6 +63,7 @@ fn Farm.audit_feedings(self, planned: Plan) -> List<Fate> {
     left[id] -= feeding.bales
     fates[id].left = left[id]
     fates[id].last_fed = day
+    if eater.stage is :near_calving { fates[id].for_calving += feeding.bales }
     _ = fates[id].first_fed_to.get_or_insert(eater.stage, day)
     if left[id] == 0 { @note_reach(edit fates, left, day + 1) }
   }
@@ -77,9 +79,11 @@ fn Farm.note_reach(self, edit fates: [Fate], left: [Int], morning: Int) {
   }
 }
 
-// Returns the pounds that a herd lacks, for each quality.
-fn Farm.audit_herd(self, planned: Plan, fates: [Fate], herd_id: Int) -> Map<Quality, Int> {
-  var lacking = Map<Quality, Int>(), in_feeder = 0, last_fed: Int? = none
+data Lack { pounds: Int, from: Date }
+
+// Returns what a herd lacks, for each quality.
+fn Farm.audit_herd(self, planned: Plan, fates: [Fate], herd_id: Int) -> Map<Quality, Lack> {
+  var lacking = Map<Quality, Lack>(), in_feeder = 0, last_fed: Int? = none
   by_day = planned.feedings.filter(each => each.herd_id == herd_id).group_by(each => each.day)
   for date in @season.first.through(@season.last) {
     (day, given) = (date.day_number(), by_day.get(date) else [])
@@ -99,7 +103,8 @@ fn Farm.audit_herd(self, planned: Plan, fates: [Fate], herd_id: Int) -> Map<Qual
     }
 
     if in_feeder < need.daily_lb {
-      lacking.get_or_insert(need.least, 0) += need.daily_lb - in_feeder
+      lacking.get_or_insert(need.least, Lack { pounds: 0, from: date }).pounds += need.daily_lb
+        - in_feeder
       @audit_hunger(fates, need, day)
     }
 
@@ -136,9 +141,9 @@ fn Farm.audit_hunger(self, fates: [Fate], need: Need, day: Int) {
   }
 }
 
-fn Farm.after_sale(self, planned: Plan) -> Farm {
+fn Farm.after_sale(self, sold: [Int]) -> Farm {
   var rest = self
-  for line in planned.stacks { rest.stacks[line.id].bales -= line.for_sale }
+  for id, bales in sold { rest.stacks[id].bales -= bales }
   rest.stacks.retain(stack => stack.bales > 0)
   for at in 0..rest.stacks.size { rest.stacks[at].id = at }
   rest
@@ -154,35 +159,80 @@ fn Farm.unblocked(self) -> Farm {
 fn Farm.audit(self) -> Plan {
   planned = @plan()
   fates = @audit_feedings(planned)
-  var left = fates.map(fate => fate.left), bales_lacking = 0
+  @audit_purchases(planned, fates)
+  @audit_counts(planned, fates)
+  @audit_sale(planned, fates)
+  if planned.bales_to_buy > 0 and self != @unblocked() {
+    if_unblocked = @unblocked().audit().bales_to_buy
+    expect planned.bales_to_buy_if_unblocked
+      == if if_unblocked < planned.bales_to_buy { some(if_unblocked) } else { none }
+  } else {
+    expect planned.bales_to_buy_if_unblocked is none
+  }
+
+  planned
+}
+
+fn Farm.audit_purchases(self, planned: Plan, fates: [Fate]) {
+  var bales_lacking = 0
   for herd_id in 0..@herd_count {
-    for least, pounds in @audit_herd(planned, fates, herd_id) {
-      bales = (pounds + @bought_lb - 1) / @bought_lb
+    for least, lack in @audit_herd(planned, fates, herd_id) {
+      bales = (lack.pounds + @bought_lb - 1) / @bought_lb
       bought = planned.to_buy.filter(each => each.herd_id == herd_id and each.at_least == least)
-      expect bought.map(each => each.bales) == [bales]
+      expect bought.map(each => (each.bales, each.needed_by)) == [(bales, lack.from)]
       bales_lacking += bales
     }
   }
 
   expect planned.bales_to_buy == bales_lacking
   expect planned.to_buy.sum(each => each.bales) == bales_lacking
+  expect planned.to_buy.map(each => each.needed_by).is_sorted()
   expect planned.missing_needs == @gaps
-  expect planned.bales_for_sale == 0 or (bales_lacking == 0 and @gaps.is_empty())
+}
+
+fn Farm.audit_counts(self, planned: Plan, fates: [Fate]) {
+  expect planned.stacks.map(line => (line.id, line.row, line.bales))
+    == @stacks.map(stack => (stack.id, stack.spot.row, Int(stack.bales)))
   for line in planned.stacks {
-    expect line.for_sale + line.unused == left[line.id] and line.unused >= 0
-    expect line.for_calving + line.for_other_herds + left[line.id] == line.bales
-    left[line.id] -= line.for_sale
+    fate = fates[line.id]
+    expect line.for_sale + line.unused == fate.left and line.for_sale >= 0 and line.unused >= 0
+    expect line.for_calving == fate.for_calving
+    expect line.for_calving + line.for_other_herds + fate.left == line.bales
+    expect line.stays_blocked == (fate.in_reach_from is none)
   }
 
-  expect planned.stacks.all(line => line.for_sale == 0 or @is_in_reach(@stacks[line.id], left))
-  expect planned.bales_for_sale == 0 or @after_sale(planned).plan().bales_to_buy == 0
-  if bales_lacking > 0 and self != @unblocked() {
-    if_unblocked = @unblocked().audit().bales_to_buy
-    expect planned.bales_to_buy_if_unblocked
-      == if if_unblocked < bales_lacking { some(if_unblocked) } else { none }
+  expect planned.bales_reserved_for_calving == fates.sum(fate => fate.for_calving)
+  expect planned.bales_for_sale == planned.stacks.sum(line => line.for_sale)
+}
+
+fn Farm.audit_sale(self, planned: Plan, fates: [Fate]) {
+  today = @season.first.day_number()
+  unsold = planned.stacks.map(line => line.unused)
+  for line in planned.stacks {
+    stack = @stacks[line.id]
+    expect (line.sell_from is none) == (line.for_sale == 0)
+    sell_from = line.sell_from else continue
+    expect @is_in_reach(stack, unsold) and sound_pounds(stack, today) > 0
+    in_front = @stacks.filter(other => stands_before(other, stack))
+    expect sell_from.day_number()
+      == (in_front.filter_map(other => fates[other.id].last_fed).max() else today)
   }
 
-  planned
+  if planned.bales_to_buy > 0 or not @gaps.is_empty() {
+    expect planned.bales_for_sale == 0
+    return
+  }
+
+  expect @after_sale(planned.stacks.map(line => line.for_sale)).plan().bales_to_buy == 0
+
+  // Sound hay that isn't fed is all offered, unless the farm would then be told to buy.
+  worthless =
+    @stacks.map(stack => if sound_pounds(stack, today) > 0 { 0 } else { fates[stack.id].left })
+  spare = @stacks.map(stack => {
+    if @is_in_reach(stack, worthless) { fates[stack.id].left - worthless[stack.id] } else { 0 }
+  })
+
+  expect planned.bales_for_sale == spare.sum() or @after_sale(spare).plan().bales_to_buy > 0
 }
 
 test "a plan can be followed, and buys just what the herds then lack" (seed: u64) {
