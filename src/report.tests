@@ -81,11 +81,17 @@ fn Farm.note_reach(self, edit fates: [Fate], left: [Int], morning: Int) {
 
 data Lack { pounds: Int, from: Date }
 
-// Returns what a herd lacks, for each quality.
-fn Farm.audit_herd(self, planned: Plan, fates: [Fate], herd_id: Int) -> Map<Quality, Lack> {
-  var lacking = Map<Quality, Lack>(), in_feeder = 0, last_fed: Int? = none
+// Bales that are put out when the herd already has enough. Day 0 is the plan's first.
+data Early { herd_id: Int, day: Int, bales: Int }
+
+// What a herd lacks of each quality, and what it's given early.
+data Winter { lacking: Map<Quality, Lack> = Map(), early: List<Early> = [] }
+
+fn Farm.audit_herd(self, planned: Plan, fates: [Fate], herd_id: Int) -> Winter {
+  var winter = Winter {}, in_feeder = 0, last_fed: Int? = none
+  var heaviest = 0, may_have_had_idle_hay = false
   by_day = planned.feedings.filter(each => each.herd_id == herd_id).group_by(each => each.day)
-  for date in @season.first.through(@season.last) {
+  for days_in, date in @season.first.through(@season.last) {
     (day, given) = (date.day_number(), by_day.get(date) else [])
     need = @need_on(herd_id, day) else {
       in_feeder = 0
@@ -93,18 +99,35 @@ fn Farm.audit_herd(self, planned: Plan, fates: [Fate], herd_id: Int) -> Map<Qual
     }
 
     if last_fed is some(id) and not is_good_enough(@stacks[id], need) { in_feeder = 0 }
+    var put_out = 0, early = 0
     for feeding in given {
-      stack = @stacks[feeding.stack_id]
-      in_feeder += feeding.bales * sound_pounds(stack, day)
+      pounds = sound_pounds(@stacks[feeding.stack_id], day)
+      for _ in 0..feeding.bales {
+        // No herd is given more in a day than it would need with an empty feeder.
+        expect put_out < need.daily_lb
+        if in_feeder >= need.daily_lb { early += 1 }
+        put_out += pounds
+        in_feeder += pounds
+      }
 
-      // No bale is opened for nothing.
-      expect in_feeder - sound_pounds(stack, day) < need.daily_lb or @needs_last_resort()
-      last_fed = stack.id
+      heaviest = max(heaviest, pounds)
+      last_fed = feeding.stack_id
+    }
+
+    if early > 0 {
+      // Idle hay puts a herd less than a bale ahead, and the day's last bale adds less than
+      // another.
+      expect may_have_had_idle_hay and in_feeder - need.daily_lb < 2 * heaviest
+      winter.early.push(Early { herd_id, day: days_in, bales: early })
+    }
+
+    if not may_have_had_idle_hay {
+      may_have_had_idle_hay = given.any(each => @may_be_idle(@stacks[each.stack_id], need, day))
     }
 
     if in_feeder < need.daily_lb {
-      lacking.get_or_insert(need.least, Lack { pounds: 0, from: date }).pounds += need.daily_lb
-        - in_feeder
+      edit lack = winter.lacking.get_or_insert(need.least, Lack { pounds: 0, from: date })
+      lack.pounds += need.daily_lb - in_feeder
       @audit_hunger(fates, need, day)
     }
 
@@ -114,13 +137,21 @@ fn Farm.audit_herd(self, planned: Plan, fates: [Fate], herd_id: Int) -> Map<Qual
     }
   }
 
-  lacking
+  winter
 }
 
-// About one of these farms in 50,000 does, and may then have a bale put out early.
+// A herd is only kept from hay that suits it if that's held for a needier herd, or is in a back
+// row.
+fn Farm.may_be_idle(self, stack: Stack, need: Need, day: Int) -> Bool {
+  @stacks.any(other => stands_before(other, stack)) or @needs.any(other => {
+    Int(other.stage) > Int(need.stage) and other.last >= day and is_good_enough(stack, other)
+  })
+}
+
+// This is the planner's own word, so it never excuses a farm from the limits in `audit_herd`.
 fn Farm.needs_last_resort(self) -> Bool {
-  start = Yard(@stacks)
-  idle_hay.feed_out_as_needed(start, @needs, planner.ration_in_best_order(start, @needs)) is none
+  (start, needs) = (Yard(@stacks), @season.needs)
+  idle_hay.feed_out_as_needed(start, needs, planner.ration_in_best_order(start, needs)) is none
 }
 
 fn Farm.need_on(self, herd_id: Int, day: Int) -> Need? {
@@ -156,27 +187,35 @@ fn Farm.unblocked(self) -> Farm {
   }
 }
 
-fn Farm.audit(self) -> Plan {
+// `early` also has those of the plan behind `bales_to_buy_if_unblocked`.
+data Audited { planned: Plan, early: List<Early> }
+
+fn Farm.audit(self) -> Audited {
   planned = @plan()
   fates = @audit_feedings(planned)
-  @audit_purchases(planned, fates)
+  winters = List.filled_by(@herd_count, herd_id => @audit_herd(planned, fates, herd_id))
+  var early = winters.flat_map(winter => winter.early)
+  expect early.is_empty() or @needs_last_resort()
+  @audit_purchases(planned, winters)
   @audit_counts(planned, fates)
   @audit_sale(planned, fates)
   if planned.bales_to_buy > 0 and self != @unblocked() {
-    if_unblocked = @unblocked().audit().bales_to_buy
+    unblocked = @unblocked().audit()
+    early += unblocked.early
+    fewer = unblocked.planned.bales_to_buy
     expect planned.bales_to_buy_if_unblocked
-      == if if_unblocked < planned.bales_to_buy { some(if_unblocked) } else { none }
+      == if fewer < planned.bales_to_buy { some(fewer) } else { none }
   } else {
     expect planned.bales_to_buy_if_unblocked is none
   }
 
-  planned
+  Audited { planned, early }
 }
 
-fn Farm.audit_purchases(self, planned: Plan, fates: [Fate]) {
+fn Farm.audit_purchases(self, planned: Plan, winters: [Winter]) {
   var bales_lacking = 0
-  for herd_id in 0..@herd_count {
-    for least, lack in @audit_herd(planned, fates, herd_id) {
+  for herd_id, winter in winters {
+    for least, lack in winter.lacking {
       bales = (lack.pounds + @bought_lb - 1) / @bought_lb
       bought = planned.to_buy.filter(each => each.herd_id == herd_id and each.at_least == least)
       expect bought.map(each => (each.bales, each.needed_by)) == [(bales, lack.from)]
@@ -245,7 +284,8 @@ test "the first few thousand farms pass the audit, and many have hay to sell or 
   for seed in 0..3_000 {
     farm = random_farm(u64(seed))
     expect not farm.needs_last_resort()
-    planned = farm.audit()
+    Audited { planned, early } = farm.audit()
+    expect early.is_empty()
     if planned.bales_for_sale > 0 and not planned.feedings.is_empty() { sellers += 1 }
     if planned.bales_to_buy > 0 { buyers += 1 }
   }
@@ -262,7 +302,8 @@ test "farms with monthly records pass the audit, and many sell, buy or have a mo
   set_time_limit(120s)
   var sellers = 0, buyers = 0, unfinished = 0
   for seed in 0..500 {
-    planned = recorded_farm(u64(seed)).audit()
+    Audited { planned, early } = recorded_farm(u64(seed)).audit()
+    expect early.is_empty() == (seed != 17)
     if planned.bales_for_sale > 0 and not planned.feedings.is_empty() { sellers += 1 }
     if planned.bales_to_buy > 0 { buyers += 1 }
     if planned.bales_to_buy == 0 and not planned.missing_needs.is_empty() { unfinished += 1 }
@@ -273,19 +314,30 @@ test "farms with monthly records pass the audit, and many sell, buy or have a mo
 
 // If these farms sold all that they don't feed, their next plans would ask for hay.
 test "a sale is trimmed where the next plan would otherwise go short" {
-  planned = random_farm(each(5_851, 8_476, 18_844)).audit()
+  planned = random_farm(each(5_851, 8_476, 18_844)).audit().planned
   expect planned.bales_for_sale > 0 and planned.stacks.any(line => line.unused > 0)
 }
 
 // On these farms, topping up one herd would leave a row blocked when another needs it.
 test "hay is rationed again rather than put out early" {
   farm = random_farm(each(3_133, 3_348, 10_220))
-  expect not farm.needs_last_resort()
-  _ = farm.audit()
+  expect not farm.needs_last_resort() and farm.audit().early.is_empty()
 }
 
-test "idle hay is fed even where that has to put a bale out early" {
-  farm = random_farm(each(55_284, 195_627, 278_256))
-  expect farm.needs_last_resort()
-  _ = farm.audit()
+// Returns the herd and the day of each bale that's put out early.
+fn Farm.early_bales(self) -> List<(Int, Int)> {
+  expect @needs_last_resort()
+  @audit().early.flat_map(each => List.filled(each.bales, (each.herd_id, each.day)))
+}
+
+test "idle hay is fed even where that has to put these bales out early" {
+  expect random_farm(55_284).early_bales() == [(0, 14)]
+  expect random_farm(195_627).early_bales() == [(1, 6), (1, 6), (1, 7), (1, 11)]
+  expect random_farm(278_256).early_bales() == [(0, 12), (0, 14)]
+  expect recorded_farm(17).early_bales().count(each => each.0 == 0) == 9
+  expect recorded_farm(17).early_bales().filter(each => each.0 != 0).map(each => each.1)
+    == [129, 133, 155, 156, 158]
+
+  // This farm opens no row, and has the same two again in its plan with nothing blocked.
+  expect random_farm(1_026_134).early_bales() == [(0, 6), (0, 7), (0, 6), (0, 7)]
 }
