@@ -1,6 +1,9 @@
 // Goes through the days, and gives each herd whole bales until its day's need is met.
+part proofs/feeding
+
 import time { DayNumber }
-import ./hay { Bales, Need }
+import ./feeders { Feeders, Remains, after_meal, pounds_in, usable, weight }
+import ./hay { Bales, Need, Stack, never_overlap }
 import ./nutrition { Stage }
 import ./promises { Promises }
 import ./reserves { Reserves }
@@ -9,7 +12,56 @@ import ./yard { Draw, Yard }
 // The dry matter that a need lacks in all, over a run of days on each of which it lacks some.
 pub data Shortage { need: Need, first: DayNumber, last: DayNumber, pounds: Size }
 
-pub data Schedule { yard: Yard, shortages: List<Shortage> }
+pub spec fn Shortage.takes_in(self, need: Need, day: Int) -> Bool {
+  @need == need and @first <= day <= @last
+}
+
+pub type Schedule {
+  pub readonly yard: Yard,
+  pub readonly needs: List<Need>,
+  pub readonly shortages: List<Shortage>,
+}
+  claim is_complete(feeders_of(@yard, @needs), @shortages)
+
+pub spec fn Schedule.is_for(self, stacks: [Stack], needs: [Need]) -> Bool {
+  @yard.stacks == stacks and @needs == needs
+}
+
+pub spec fn feeders_of(yard: Yard, needs: [Need]) -> Feeders {
+  Feeders { stacks: yard.stacks, needs, draws: yard.draws }
+}
+
+// Each day on which a herd lacks hay is in just one shortage, no other day is in any, and each
+// shortage has the pounds that its days lack. Each draw is for one of the needs, on one of its
+// days.
+pub spec fn is_complete(fed: Feeders, shortages: [Shortage]) -> Bool {
+  opaque
+
+  are_for_needs(fed)
+    and shortages.all(shortage => adds_up(fed, shortage))
+    and every need in fed.needs {
+      every day: DayNumber {
+        shortages.count(shortage => shortage.takes_in(need, day)) == Int(goes_short(fed, need, day))
+      }
+    }
+}
+
+pub spec fn goes_short(fed: Feeders, need: Need, day: Int) -> Bool {
+  need.first <= day <= need.last and fed.lacking(need, day) > 0
+}
+
+spec fn adds_up(fed: Feeders, shortage: Shortage) -> Bool {
+  fed.needs.has(shortage.need)
+    and shortage.first <= shortage.last
+    and shortage.pounds
+      == range_list(shortage.first, shortage.last + 1).sum(day => fed.lacking(shortage.need, day))
+}
+
+spec fn are_for_needs(fed: Feeders) -> Bool {
+  every draw in fed.draws {
+    fed.needs.has(draw.need) and draw.need.first <= draw.day <= draw.need.last
+  }
+}
 
 // For each stage from the neediest down, so that a comparison puts the neediest first.
 pub fn Schedule.pounds_short(self) -> List<Int> {
@@ -41,26 +93,58 @@ pub fn schedule(
   take promised: Promises,
 ) -> Schedule {
   require start.draws.is_empty()
-  claim result.yard.stacks == (old start).stacks
+  proved require never_overlap(needs)
+  claim result.is_for((old start).stacks, needs)
 
   var yard = start, leftovers = Map<Int, Leftover>(), shortages = List<Shortage>()
-  first = needs.map(need => need.first).min() else return Schedule { yard, shortages }
+  first = needs.map(need => need.first).min() else return Schedule { yard, needs: [], shortages }
   last = needs.map(need => need.last).max() else panic("there's a need")
   var choices = Choices(yard, preferred)
   neediest_first = needs.sorted_by(need => -Int(need.stage))
 
+  proof starts_up_to_date(feeders_of(yard, needs), leftovers, shortages, first)
   for day in first..last + 1 {
     invariant if yard.draws.last() is some(draw) { draw.day <= day }
+    invariant is_up_to_date(feeders_of(yard, needs), leftovers, shortages, day, [])
 
-    for need in neediest_first {
-      if not need.first <= day <= need.last { continue }
+    for at, need in neediest_first {
+      invariant is_up_to_date(
+        feeders_of(yard, needs),
+        leftovers,
+        shortages,
+        day,
+        neediest_first[..at],
+      )
+
+      spec before = feeders_of(yard, needs)
+      spec (kept, listed) = (leftovers, shortages)
+      if not need.first <= day <= need.last {
+        proof skips(before, leftovers, shortages, day, neediest_first, at)
+        continue
+      }
+
       lacking =
         feed_herd(edit yard, edit leftovers, edit held, edit promised, edit choices, need, day)
       if lacking > 0 { add_shortage(edit shortages, need, day, lacking) }
+      proof takes_turn(
+        before,
+        feeders_of(yard, needs),
+        kept,
+        leftovers,
+        listed,
+        shortages,
+        day,
+        neediest_first,
+        at,
+        lacking,
+      )
     }
+
+    proof ends_day(feeders_of(yard, needs), leftovers, shortages, day, neediest_first)
   }
 
-  Schedule { yard, shortages }
+  proof ends_complete(feeders_of(yard, needs), leftovers, shortages, max(first, last + 1))
+  Schedule { yard, needs: copy needs, shortages }
 }
 
 // Returns the pounds that it couldn't find.
@@ -75,30 +159,60 @@ fn feed_herd(
 ) -> Size {
   proved require if yard.draws.last() is some(draw) { draw.day <= day }
   claim if yard.draws.last() is some(draw) { draw.day <= day }
-  claim yard.stacks == (old yard).stacks
+  claim yard.stacks == (old yard).stacks and (old yard).draws.is_prefix_of(yard.draws)
+  claim is_meal(
+    yard.stacks,
+    old leftovers,
+    leftovers,
+    need,
+    day,
+    yard.draws[(old yard).draws.size..],
+    result,
+  )
 
-  var lacking: Int = need.daily_lb
+  var newest: Leftover? = none, lacking: Int = need.daily_lb
   if leftovers.get(need.herd_id) is some(leftover) and leftover.is_usable(yard, need, day) {
     lacking -= leftover.pounds
-    if lacking <= 0 {
-      leftovers[need.herd_id] = Leftover { ..leftover, pounds: -lacking, day }
-    }
+    newest = leftover
   }
 
+  spec (earlier, carried_over, unmet) = (yard.draws, newest, lacking)
+  spec var given: [Draw] = []
   loop {
+    invariant yard.stacks == (old yard).stacks and yard.draws == earlier + given
+    invariant given.all(draw => draw.need == need and draw.day == day)
+    invariant lacking == unmet - pounds_in(yard.stacks, given)
+    invariant if given.last() is some(draw) {
+      newest is some(bales)
+        and bales.stack == draw.stack
+        and bales.pounds == weight(yard.stacks, draw)
+    } else {
+      newest == carried_over
+    }
+
     draw = promised_draw(yard, edit promised, need, day, lacking)
       else free_draw(yard, edit held, promised, need, day, lacking, choices.in_reach)
-      else return max(lacking, 0)
+      else break
     yard.draw(draw)
+    spec given = given + [draw]
     if yard.left[draw.stack] == 0 { choices = Choices(yard, choices.remaining) }
 
     pounds = draw.bales * yard.stacks[draw.stack].pounds_per_bale(day)
     lacking -= pounds
-    if lacking <= 0 {
-      // If the herd already had enough, the older hay may be poorer, and isn't counted on again.
-      leftovers[need.herd_id] = Leftover { stack: draw.stack, pounds: min(-lacking, pounds), day }
+    newest = Leftover { stack: draw.stack, pounds, day }
+  }
+
+  // If the herd already had enough, the older hay may be poorer, and isn't counted on again.
+  if lacking < 0 and newest is some(bales) {
+    leftovers[need.herd_id] = Leftover {
+      stack: bales.stack,
+      pounds: min(-lacking, bales.pounds),
+      day,
     }
   }
+
+  prove yard.draws[earlier.size..] == given
+  max(lacking, 0)
 }
 
 // A promise lapses if its row is now blocked, and its bales are then free for any herd.
@@ -109,7 +223,9 @@ fn promised_draw(
   day: DayNumber,
   lacking: Int,
 ) -> Draw? {
-  claim if result is some(draw) { draw.day == day and yard.can_draw(draw) }
+  claim if result is some(draw) {
+    draw.day == day and draw.need == need and yard.can_draw(draw)
+  }
 
   while promised.take_due(need, day) is some(draw) {
     if not yard.can_feed(draw.stack, need, day) { continue }
@@ -134,7 +250,9 @@ fn free_draw(
   lacking: Int,
   preferred: [Size],
 ) -> Draw? {
-  claim if result is some(draw) { draw.day == day and yard.can_draw(draw) }
+  claim if result is some(draw) {
+    draw.day == day and draw.need == need and yard.can_draw(draw)
+  }
 
   if lacking <= 0 { return none }
   stack = try preferred.first_where(each => {
@@ -156,6 +274,8 @@ fn Leftover.is_usable(self, yard: Yard, need: Need, day: DayNumber) -> Bool {
 }
 
 fn add_shortage(edit shortages: List<Shortage>, need: Need, day: DayNumber, pounds: Size) {
+  claim is_added(old shortages, shortages, need, day, pounds)
+
   match shortages.find_last_where(each => each.last + 1 == day and each.need == need) {
     some(at) => {
       shortages[at].last = day

@@ -29,6 +29,33 @@ pub data Need {
   least: Quality,
 }
 
+pub spec fn Need.is_for(self, herd_id: Int, day: Int) -> Bool {
+  @herd_id == herd_id and @first <= day <= @last
+}
+
+// No herd has two needs on one day.
+pub spec fn never_overlap(needs: [Need]) -> Bool {
+  every herd_id: Int {
+    every day: Int { needs.count(need => need.is_for(herd_id, day)) <= 1 }
+  }
+}
+
+pub fn are_apart(needs: [Need]) -> Bool {
+  claim if result { never_overlap(needs) }
+
+  for at, need in needs {
+    invariant never_overlap(needs[..at])
+
+    if needs[..at].any(other => other.overlaps(need)) { return false }
+  }
+
+  true
+}
+
+fn Need.overlaps(self, other: Need) -> Bool {
+  @herd_id == other.herd_id and @first <= other.last and other.first <= @last
+}
+
 pub fn Spot.is_in_front_of(self, other: Spot) -> Bool {
   claim result == (@place_id == other.place_id and other.row > @row)
 

@@ -2,7 +2,7 @@
 // than the needier herds go on to eat, so this gives the rest to the herds that are short.
 import time { DayNumber }
 import ./feeding { Schedule, Shortage }
-import ./hay { Need, Stack }
+import ./hay { Need, Stack, never_overlap }
 import ./promises { Promises, Terms }
 import ./rationing { Rationed, is_fair }
 import ./reserves { Limit, Reserves }
@@ -39,8 +39,8 @@ spec fn is_fed_before(yard: Yard, stack: Int, day: Int) -> Bool {
   }
 }
 
-spec fn is_settled(schedule: Schedule, start: Yard) -> Bool {
-  is_fair(schedule) and leaves_none(schedule) and schedule.yard.stacks == start.stacks
+spec fn is_settled(schedule: Schedule, start: Yard, needs: [Need]) -> Bool {
+  is_fair(schedule) and leaves_none(schedule) and schedule.is_for(start.stacks, needs)
 }
 
 // A schedule with no idle hay is returned as it is.
@@ -50,8 +50,9 @@ spec fn is_settled(schedule: Schedule, start: Yard) -> Bool {
 // hay.
 pub fn feed_out(start: Yard, needs: [Need], rationed: Rationed) -> Schedule {
   require start.draws.is_empty()
-  proved require is_fair(rationed.schedule) and rationed.schedule.yard.stacks == start.stacks
-  claim is_settled(result, start)
+  proved require never_overlap(needs)
+  proved require is_fair(rationed.schedule) and rationed.schedule.is_for(start.stacks, needs)
+  claim is_settled(result, start, needs)
   claim result.pounds_short() <= rationed.schedule.pounds_short()
 
   feed_out_as_needed(start, needs, rationed)
@@ -67,8 +68,9 @@ const max_tries = 40
 // That can go round in circles, and returns none if it does.
 pub fn feed_out_as_needed(start: Yard, needs: [Need], first: Rationed) -> Schedule? {
   require start.draws.is_empty()
-  proved require is_fair(first.schedule) and first.schedule.yard.stacks == start.stacks
-  claim if result is some(found) { is_settled(found, start) }
+  proved require never_overlap(needs)
+  proved require is_fair(first.schedule) and first.schedule.is_for(start.stacks, needs)
+  claim if result is some(found) { is_settled(found, start, needs) }
   claim if result is some(found) { found.pounds_short() <= first.schedule.pounds_short() }
 
   var rationed = first
@@ -99,8 +101,9 @@ fn release_idle(rationed: Rationed) -> Reserves {
 // may open rows or end holds for the next. Returns none if a pass leaves any herd worse off.
 fn top_up(start: Yard, needs: [Need], rationed: Rationed, terms: Terms) -> Schedule? {
   require start.draws.is_empty()
-  proved require is_fair(rationed.schedule) and rationed.schedule.yard.stacks == start.stacks
-  claim if result is some(found) { is_settled(found, start) }
+  proved require never_overlap(needs)
+  proved require is_fair(rationed.schedule) and rationed.schedule.is_for(start.stacks, needs)
+  claim if result is some(found) { is_settled(found, start, needs) }
   claim if result is some(found) { found.pounds_short() <= rationed.schedule.pounds_short() }
 
   var schedule = rationed.schedule

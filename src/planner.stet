@@ -1,14 +1,15 @@
 // Chooses the order in which the stacks are fed. The choice is by rules of thumb, and only affects
 // how far the hay goes: a Yard, rationing and idle_hay keep their rules in any order.
 import ./feeding { Schedule }
-import ./hay { Need, Stack }
+import ./hay { Need, Stack, never_overlap }
 import ./idle_hay
 import ./rationing { Rationed }
 import ./reserves { Reserves }
 import ./yard { Yard }
 
 pub fn best_schedule(stacks: [Stack], needs: [Need]) -> Schedule {
-  claim rationing.is_fair(result) and result.yard.stacks == stacks
+  proved require never_overlap(needs)
+  claim rationing.is_fair(result) and result.is_for(stacks, needs)
   claim idle_hay.leaves_none(result)
 
   start = Yard(stacks)
@@ -17,7 +18,8 @@ pub fn best_schedule(stacks: [Stack], needs: [Need]) -> Schedule {
 
 pub fn ration_in_best_order(start: Yard, needs: [Need]) -> Rationed {
   require start.draws.is_empty()
-  claim rationing.is_fair(result.schedule) and result.schedule.yard.stacks == start.stacks
+  proved require never_overlap(needs)
+  claim rationing.is_fair(result.schedule) and result.schedule.is_for(start.stacks, needs)
 
   stacks = start.stacks
   use_counts: List<Size> = stacks.map(stack => needs.count(need => stack.is_as_good_as(need.least)))

@@ -2,7 +2,7 @@
 // less needy one has had hay that would suit it, that hay is reserved and the days are run again.
 import time { DayNumber }
 import ./feeding { Schedule, Shortage }
-import ./hay { Need, Stack }
+import ./hay { Need, Stack, never_overlap }
 import ./promises { Promises }
 import ./reserves { Limit, Reserves }
 import ./yard { Draw, Yard }
@@ -28,7 +28,8 @@ pub data Rationed { schedule: Schedule, preferred: List<Size>, held: Reserves }
 // This ends, because each round sets a limit below what the last one took, and none is ever raised.
 pub fn ration(start: Yard, needs: [Need], preferred: [Size], take held: Reserves) -> Rationed {
   require start.draws.is_empty()
-  claim is_fair(result.schedule) and result.schedule.yard.stacks == start.stacks
+  proved require never_overlap(needs)
+  claim is_fair(result.schedule) and result.schedule.is_for(start.stacks, needs)
 
   loop {
     schedule = feeding.schedule(start, needs, preferred, held, Promises(start.stacks.size))

@@ -9,6 +9,7 @@ pub data Gap is Json { herd_id: Int, month: YearMonth }
 
 // `gaps` are the months for which a herd has nothing entered.
 pub data Season { first: Date, last: Date, needs: List<Need>, gaps: List<Gap> }
+  where hay.are_apart(@needs)
 
 pub fn Season.new(first: Date, last: Date, herd_ids: [Int], entered: [MonthlyNeed]) -> Season {
   require first <= last

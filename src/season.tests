@@ -1,4 +1,5 @@
 import ./herds { Ration }
+import ./samples
 
 fn date(text: Str) -> Date { Date.parse(text) else panic("that's a date") }
 
@@ -25,4 +26,10 @@ test "the first and last months count in part, and a day's pounds are rounded up
 test "a month with no head needs nothing, but one that's left out is a gap" {
   season = Season(date("2027-03-01"), date("2027-03-01"), [1, 2], [entered(1, "2027-03-01", 0)])
   expect season.needs.is_empty() and season.gaps.map(gap => gap.herd_id) == [2]
+}
+
+test "a herd can't have two needs on one day" {
+  cows = samples.need(1, 0, 9, :growing, samples.poor)
+  expect hay.are_apart([cows, Need { ..cows, first: 10, last: 19 }, Need { ..cows, herd_id: 2 }])
+  expect not hay.are_apart([cows, each(cows, Need { ..cows, first: 9, last: 19 })])
 }

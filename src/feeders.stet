@@ -1,0 +1,60 @@
+// What each herd has to eat on each day, if the hands follow a list of draws. It's only for claims,
+// and shares no bookkeeping with the code that makes the draws.
+import ./hay { Need, Stack }
+import ./yard { Draw }
+
+pub spec data Feeders { stacks: List<Stack>, needs: List<Need>, draws: List<Draw> }
+
+// What a herd hasn't finished, and the stack that it came from.
+pub spec data Remains { stack: Int, pounds: Int }
+
+// The pounds of sound dry matter that a herd goes without on one day of a need.
+pub spec fn Feeders.lacking(self, need: Need, day: Int) -> Int {
+  carried = usable(@stacks, @at_dusk(need.herd_id, day - 1), need)
+  max(need.daily_lb - carried - pounds_in(@stacks, @given(need.herd_id, day)), 0)
+}
+
+pub spec fn Feeders.given(self, herd_id: Int, day: Int) -> [Draw] {
+  @draws.filter(draw => draw.need.herd_id == herd_id and draw.day == day)
+}
+
+// Nothing is kept over a day on which the herd needs no hay.
+pub spec fn Feeders.at_dusk(self, herd_id: Int, day: Int) -> Remains? {
+  decreases day + 1_000_000
+
+  need = @needs.first_where(each => each.is_for(herd_id, day)) else return none
+  after_meal(@stacks, @at_dusk(herd_id, day - 1), need, @given(herd_id, day))
+}
+
+// Once a herd has been given new hay, no more is counted on than the last draw had.
+pub spec fn after_meal(stacks: [Stack], kept: Remains?, need: Need, given: [Draw]) -> Remains? {
+  spare = usable(stacks, kept, need) + pounds_in(stacks, given) - need.daily_lb
+  latest = if given.last() is some(draw) {
+    some(Remains { stack: draw.stack, pounds: weight(stacks, draw) })
+  } else {
+    kept
+  }
+
+  newest = latest else return none
+  pounds = min(spare, newest.pounds)
+  if pounds > 0 { Remains { stack: newest.stack, pounds } } else { none }
+}
+
+// A herd finishes yesterday's hay, unless it has come to need better.
+pub spec fn usable(stacks: [Stack], kept: Remains?, need: Need) -> Int {
+  remains = kept else return 0
+  is_good = 0 <= remains.stack < stacks.size and stacks[remains.stack].is_as_good_as(need.least)
+  if is_good { remains.pounds } else { 0 }
+}
+
+pub spec fn pounds_in(stacks: [Stack], draws: [Draw]) -> Int {
+  draws.sum(draw => weight(stacks, draw))
+}
+
+pub spec fn weight(stacks: [Stack], draw: Draw) -> Int {
+  if draw.stack < stacks.size {
+    draw.bales * stacks[draw.stack].pounds_per_bale(draw.day)
+  } else {
+    0
+  }
+}
