@@ -5,6 +5,9 @@ import ./yard { Draw }
 
 pub spec data Feeders { stacks: List<Stack>, needs: List<Need>, draws: List<Draw> }
 
+// No DayNumber is this early, so a recursion over the days ends here.
+pub const before_any_day = -1_000_000
+
 // What a herd hasn't finished, and the stack that it came from.
 pub spec data Remains { stack: Int, pounds: Int }
 
@@ -20,7 +23,8 @@ pub spec fn Feeders.given(self, herd_id: Int, day: Int) -> [Draw] {
 
 // Nothing is kept over a day on which the herd needs no hay.
 pub spec fn Feeders.at_dusk(self, herd_id: Int, day: Int) -> Remains? {
-  decreases day + 1_000_000
+  decreases day - before_any_day
+  claim if result is some(remains) { remains.pounds > 0 }
 
   need = @needs.first_where(each => each.is_for(herd_id, day)) else return none
   after_meal(@stacks, @at_dusk(herd_id, day - 1), need, @given(herd_id, day))
@@ -57,4 +61,34 @@ pub spec fn weight(stacks: [Stack], draw: Draw) -> Int {
   } else {
     0
   }
+}
+
+// The pounds that a herd's needs call for through `day`, less those that it lacks.
+spec fn Feeders.eaten_through(self, herd_id: Int, day: Int) -> Int {
+  decreases day - before_any_day
+
+  if day <= before_any_day { return 0 }
+  need = @needs.first_where(each => each.is_for(herd_id, day))
+  today = if need is some(found) { found.daily_lb - @lacking(found, day) } else { 0 }
+  @eaten_through(herd_id, day - 1) + today
+}
+
+spec fn Feeders.given_through(self, herd_id: Int, day: Int) -> Int {
+  @draws.sum(draw => if draw.need.herd_id == herd_id and draw.day <= day {
+    weight(@stacks, draw)
+  } else {
+    0
+  })
+}
+
+// A check on the rules above: however hay is carried over, a herd is never taken to have eaten more
+// than it has been given.
+pub proof fn no_hay_comes_from_nowhere(fed: Feeders, herd_id: Int, day: Int) {
+  decreases day - before_any_day
+  claim fed.eaten_through(herd_id, day) + (fed.at_dusk(herd_id, day)?.pounds else 0)
+    <= fed.given_through(herd_id, day)
+
+  if day > before_any_day { no_hay_comes_from_nowhere(fed, herd_id, day - 1) }
+  prove fed.given_through(herd_id, day)
+    == fed.given_through(herd_id, day - 1) + pounds_in(fed.stacks, fed.given(herd_id, day))
 }

@@ -50,6 +50,12 @@ pub spec fn goes_short(fed: Feeders, need: Need, day: Int) -> Bool {
   need.first <= day <= need.last and fed.lacking(need, day) > 0
 }
 
+pub proof fn hunger_is_listed(schedule: Schedule, need: Need, day: DayNumber) {
+  require schedule.needs.has(need)
+  claim goes_short(feeders_of(schedule.yard, schedule.needs), need, day)
+    == schedule.shortages.any(shortage => shortage.takes_in(need, day))
+}
+
 spec fn adds_up(fed: Feeders, shortage: Shortage) -> Bool {
   fed.needs.has(shortage.need)
     and shortage.first <= shortage.last

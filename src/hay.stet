@@ -1,7 +1,7 @@
 // What a plan is made from: the stacks, and the herds' needs.
 import time { DayNumber }
 import ./nutrition { Analysis, Quality, Stage }
-import ./weathering { Exposure }
+import ./weathering { Exposure, whole_bale }
 
 pub const max_bales = 100_000
 pub type Bales = Int where 0 <= it <= max_bales
@@ -68,6 +68,14 @@ pub fn Stack.is_blocked_among(self, stacks: [Stack]) -> Bool {
 
 // The sound dry matter in one bale. A plan counts on nothing from hay that hasn't been tested.
 pub fn Stack.pounds_per_bale(self, day: DayNumber) -> Size {
+  claim if @analysis is some(found) {
+    // The exact pounds, in parts of 1,000 for the dry matter and of a whole bale for the weather.
+    exact = @bale_lb * found.dry_matter_percent.units * (whole_bale - @exposure.spoiled_on(day))
+    result * 1_000 * whole_bale <= exact < (result + 2) * 1_000 * whole_bale
+  } else {
+    result == 0
+  }
+
   analysis = @analysis else return 0
   weathering.sound_part(analysis.dry_matter(@bale_lb), @exposure.spoiled_on(day))
 }

@@ -25,7 +25,7 @@ pub spec fn leaves_none(schedule: Schedule) -> Bool {
 }
 
 // Whether all that stood in front of a stack was fed before `day`.
-spec fn is_clear_by(yard: Yard, stack: Stack, day: Int) -> Bool {
+pub spec fn is_clear_by(yard: Yard, stack: Stack, day: Int) -> Bool {
   every front, other in yard.stacks {
     if other.spot.is_in_front_of(stack.spot) {
       bales_taken(yard.draws, front) == other.bales and is_fed_before(yard, front, day)

@@ -1,16 +1,39 @@
 // Chooses the order in which the stacks are fed. The choice is by rules of thumb, and only affects
 // how far the hay goes: a Yard, rationing and idle_hay keep their rules in any order.
-import ./feeding { Schedule }
+import time { DayNumber }
+import ./feeding { Schedule, feeders_of, goes_short }
 import ./hay { Need, Stack, never_overlap }
 import ./idle_hay
 import ./rationing { Rationed }
 import ./reserves { Reserves }
-import ./yard { Yard }
+import ./yard { Yard, bales_taken }
+
+// The same rules as `is_fair` and `leaves_none`, for a herd that's hungry on a day, whatever the
+// list of shortages says. No less needy herd has had hay that would suit it, and all such hay that
+// it could reach is eaten.
+spec fn has_no_hay_for(yard: Yard, need: Need, day: DayNumber) -> Bool {
+  every at, stack in yard.stacks {
+    if stack.suits(need, day) {
+      yard.draws.all(
+        draw => draw.stack != at or draw.day > day or Int(draw.need.stage) >= Int(need.stage)
+      ) and if idle_hay.is_clear_by(yard, stack, day) { bales_taken(yard.draws, at) == stack.bales }
+    }
+  }
+}
 
 pub fn best_schedule(stacks: [Stack], needs: [Need]) -> Schedule {
   proved require never_overlap(needs)
   claim rationing.is_fair(result) and result.is_for(stacks, needs)
   claim idle_hay.leaves_none(result)
+  claim every need in needs {
+    every day: DayNumber {
+      if goes_short(feeders_of(result.yard, needs), need, day) {
+        has_no_hay_for(result.yard, need, day)
+      }
+    }
+  } by {
+    feeding.hunger_is_listed(result, need, day)
+  }
 
   start = Yard(stacks)
   idle_hay.feed_out(start, needs, ration_in_best_order(start, needs))

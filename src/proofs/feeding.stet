@@ -182,14 +182,14 @@ proof fn leaves_alone(
 ) {
   require adds_draws(before, after, need, day)
   require herd_id != need.herd_id or other < day
-  decreases other + 1_000_000
+  decreases other - feeders.before_any_day
   claim after.given(herd_id, other) == before.given(herd_id, other)
   claim after.at_dusk(herd_id, other) == before.at_dusk(herd_id, other)
 
   prove after.draws == before.draws + after.draws[before.draws.size..]
   prove after.given(herd_id, other) == before.given(herd_id, other)
 
-  if other > -1_000_000 { leaves_alone(before, after, need, day, herd_id, other - 1) }
+  if other > feeders.before_any_day { leaves_alone(before, after, need, day, herd_id, other - 1) }
 }
 
 proof fn lacks_the_same(
