@@ -13,8 +13,11 @@ pub spec data Remains { stack: Int, pounds: Int }
 
 // The pounds of sound dry matter that a herd goes without on one day of a need.
 pub spec fn Feeders.lacking(self, need: Need, day: Int) -> Int {
-  carried = usable(@stacks, @at_dusk(need.herd_id, day - 1), need)
-  max(need.daily_lb - carried - pounds_in(@stacks, @given(need.herd_id, day)), 0)
+  max(need.daily_lb - @carried(need, day) - pounds_in(@stacks, @given(need.herd_id, day)), 0)
+}
+
+pub spec fn Feeders.carried(self, need: Need, day: Int) -> Int {
+  usable(@stacks, @at_dusk(need.herd_id, day - 1), need)
 }
 
 pub spec fn Feeders.given(self, herd_id: Int, day: Int) -> [Draw] {
@@ -49,6 +52,13 @@ pub spec fn usable(stacks: [Stack], kept: Remains?, need: Need) -> Int {
   remains = kept else return 0
   is_good = 0 <= remains.stack < stacks.size and stacks[remains.stack].is_as_good_as(need.least)
   if is_good { remains.pounds } else { 0 }
+}
+
+// Whether a herd that's `given` these draws would have less than `wanted` without their last bale.
+pub spec fn are_all_needed(stacks: [Stack], given: [Draw], wanted: Int) -> Bool {
+  newest = given.last() else return true
+  newest.bales > 0
+    and pounds_in(stacks, given) - weight(stacks, Draw { ..newest, bales: 1 }) < wanted
 }
 
 pub spec fn pounds_in(stacks: [Stack], draws: [Draw]) -> Int {

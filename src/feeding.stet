@@ -2,7 +2,7 @@
 part proofs/feeding
 
 import time { DayNumber }
-import ./feeders { Feeders, Remains, after_meal, pounds_in, usable, weight }
+import ./feeders { Feeders, Remains, after_meal, are_all_needed, pounds_in, usable, weight }
 import ./hay { Bales, Need, Stack, never_overlap }
 import ./nutrition { Stage }
 import ./promises { Promises }
@@ -20,8 +20,10 @@ pub type Schedule {
   pub readonly yard: Yard,
   pub readonly needs: List<Need>,
   pub readonly shortages: List<Shortage>,
+  pub readonly excuses: List<Shortage>,  // An earlier schedule's, if this one is the last resort.
 }
   claim is_complete(feeders_of(@yard, @needs), @shortages)
+  claim is_sparing(feeders_of(@yard, @needs), @excuses)
 
 pub spec fn Schedule.is_for(self, stacks: [Stack], needs: [Need]) -> Bool {
   @yard.stacks == stacks and @needs == needs
@@ -69,6 +71,27 @@ spec fn are_for_needs(fed: Feeders) -> Bool {
   }
 }
 
+// No bale is put out before it's needed. A herd that has an excuse may have one early, but never
+// more in a day than it would need with an empty feeder.
+pub spec fn is_sparing(fed: Feeders, excuses: [Shortage]) -> Bool {
+  opaque
+
+  every need in fed.needs {
+    every day: DayNumber {
+      if need.first <= day <= need.last {
+        counted = if is_excused(excuses, need, day) { 0 } else { fed.carried(need, day) }
+        are_all_needed(fed.stacks, fed.given(need.herd_id, day), need.daily_lb - counted)
+      }
+    }
+  }
+}
+
+spec fn is_excused(excuses: [Shortage], need: Need, day: Int) -> Bool {
+  any shortage in excuses {
+    shortage.need.herd_id == need.herd_id and shortage.first < day
+  }
+}
+
 // For each stage from the neediest down, so that a comparison puts the neediest first.
 pub fn Schedule.pounds_short(self) -> List<Int> {
   Stage.all.reversed().map(stage => {
@@ -100,10 +123,11 @@ pub fn schedule(
 ) -> Schedule {
   require start.draws.is_empty()
   proved require never_overlap(needs)
-  claim result.is_for((old start).stacks, needs)
+  claim result.is_for((old start).stacks, needs) and result.excuses == (old promised).excuses
 
   var yard = start, leftovers = Map<Int, Leftover>(), shortages = List<Shortage>()
-  first = needs.map(need => need.first).min() else return Schedule { yard, needs: [], shortages }
+  first = needs.map(need => need.first).min()
+    else return Schedule { yard, needs: [], shortages, excuses: promised.excuses }
   last = needs.map(need => need.last).max() else panic("there's a need")
   var choices = Choices(yard, preferred)
   neediest_first = needs.sorted_by(need => -Int(need.stage))
@@ -112,6 +136,7 @@ pub fn schedule(
   for day in first..last + 1 {
     invariant if yard.draws.last() is some(draw) { draw.day <= day }
     invariant is_up_to_date(feeders_of(yard, needs), leftovers, shortages, day, [])
+    invariant is_sparing(feeders_of(yard, needs), promised.excuses)
 
     for at, need in neediest_first {
       invariant is_up_to_date(
@@ -122,6 +147,8 @@ pub fn schedule(
         neediest_first[..at],
       )
 
+      invariant is_sparing(feeders_of(yard, needs), promised.excuses)
+
       spec before = feeders_of(yard, needs)
       spec (kept, listed) = (leftovers, shortages)
       if not need.first <= day <= need.last {
@@ -131,6 +158,16 @@ pub fn schedule(
 
       lacking =
         feed_herd(edit yard, edit leftovers, edit held, edit promised, edit choices, need, day)
+      proof stays_sparing(
+        before,
+        feeders_of(yard, needs),
+        kept,
+        listed,
+        promised.excuses,
+        day,
+        neediest_first,
+        at,
+      )
       if lacking > 0 { add_shortage(edit shortages, need, day, lacking) }
       proof takes_turn(
         before,
@@ -150,7 +187,7 @@ pub fn schedule(
   }
 
   proof ends_complete(feeders_of(yard, needs), leftovers, shortages, max(first, last + 1))
-  Schedule { yard, needs: copy needs, shortages }
+  Schedule { yard, needs: copy needs, shortages, excuses: promised.excuses }
 }
 
 // Returns the pounds that it couldn't find.
@@ -175,6 +212,15 @@ fn feed_herd(
     yard.draws[(old yard).draws.size..],
     result,
   )
+  claim promised.excuses == (old promised).excuses
+  claim is_sparing_meal(
+    yard.stacks,
+    old leftovers,
+    promised.excuses,
+    need,
+    day,
+    yard.draws[(old yard).draws.size..],
+  )
 
   var newest: Leftover? = none, lacking: Int = need.daily_lb
   if leftovers.get(need.herd_id) is some(leftover) and leftover.is_usable(yard, need, day) {
@@ -182,12 +228,17 @@ fn feed_herd(
     newest = leftover
   }
 
+  // What's in the feeder, if that's no reason to hold back a promised bale.
+  has_excuse = promised.excuses.any(was => was.need.herd_id == need.herd_id and was.first < day)
+  ignored = if has_excuse { need.daily_lb - lacking } else { 0 }
+
   spec (earlier, carried_over, unmet) = (yard.draws, newest, lacking)
   spec var given: [Draw] = []
   loop {
     invariant yard.stacks == (old yard).stacks and yard.draws == earlier + given
     invariant given.all(draw => draw.need == need and draw.day == day)
     invariant lacking == unmet - pounds_in(yard.stacks, given)
+    invariant are_all_needed(yard.stacks, given, unmet + ignored)
     invariant if given.last() is some(draw) {
       newest is some(bales)
         and bales.stack == draw.stack
@@ -196,7 +247,7 @@ fn feed_herd(
       newest == carried_over
     }
 
-    draw = promised_draw(yard, edit promised, need, day, lacking)
+    draw = promised_draw(yard, edit promised, need, day, lacking + ignored)
       else free_draw(yard, edit held, promised, need, day, lacking, choices.in_reach)
       else break
     yard.draw(draw)
@@ -233,10 +284,15 @@ fn promised_draw(
     draw.day == day and draw.need == need and yard.can_draw(draw)
   }
 
+  claim if result is some(draw) { are_all_needed(yard.stacks, [draw], lacking) }
+  claim promised.excuses == (old promised).excuses
+
   while promised.take_due(need, day) is some(draw) {
     if not yard.can_feed(draw.stack, need, day) { continue }
-    if draw.bales > yard.left[draw.stack] { panic("promised bales aren't given to others") }
-    if promised.terms is :regardless { return draw }
+    if not 1 <= draw.bales <= yard.left[draw.stack] {
+      panic("promised bales aren't given to others")
+    }
+
     if lacking <= 0 { continue }
 
     per_bale = yard.stacks[draw.stack].pounds_per_bale(day)
@@ -259,6 +315,8 @@ fn free_draw(
   claim if result is some(draw) {
     draw.day == day and draw.need == need and yard.can_draw(draw)
   }
+
+  claim if result is some(draw) { are_all_needed(yard.stacks, [draw], lacking) }
 
   if lacking <= 0 { return none }
   stack = try preferred.first_where(each => {

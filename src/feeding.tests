@@ -1,15 +1,14 @@
 import ./hay { Stack }
-import ./promises { Terms }
 import ./samples { good, need, poor, stack }
 
 fn in_order(
   stacks: [Stack],
   needs: [Need],
   draws: [Draw] = [],
-  terms: Terms = :if_needed,
+  excuses: [Shortage] = [],
 ) -> Schedule {
   preferred = List.filled_by(stacks.size, at => Size(at))
-  promised = Promises(stacks.size, draws, terms)
+  promised = Promises(stacks.size, draws, excuses)
   schedule(Yard(stacks), needs, preferred, Reserves(stacks.size), promised)
 }
 
@@ -47,17 +46,24 @@ test "when the hay runs out, the rest of the need is a shortage" {
   expect fed.shortages == [Shortage { need: cows, first: 2, last: 4, pounds: 5 * 990 - 1_999 }]
 }
 
+fn short_on(need: Need, day: DayNumber) -> Shortage {
+  Shortage { need, first: day, last: day, pounds: 1 }
+}
+
 test "a promised bale waits for its herd, and the rest are free" {
   (early, late) = (need(1, 0, 2, :nursing, poor), need(2, 3, 3, :maintenance, poor))
   draws = [Draw { day: 3, need: late, stack: 0, bales: 1 }]
-  fed = in_order([stack(1, 1, 3, poor)], [early, late], draws, each(:if_needed, :regardless))
+  fed = in_order([stack(1, 1, 3, poor)], [early, late], draws, each([], [short_on(late, 2)]))
   expect fed.days_and_stacks() == [(0, 0), (1, 0), (3, 0)]
 }
 
-test "the terms say whether a herd that has enough still gets its promised bale" {
+test "a herd that has enough only gets its promised bale if it had been short before" {
   calves = Need { ..need(1, 0, 3, :growing, poor), daily_lb: 300 }
   stacks = [stack(1, 1, 2, poor)]
   draws = [Draw { day: 1, need: calves, stack: 0, bales: 1 }]
-  expect in_order(stacks, [calves], draws, :if_needed).days_and_stacks() == [(0, 0), (3, 0)]
-  expect in_order(stacks, [calves], draws, :regardless).days_and_stacks() == [(0, 0), (1, 0)]
+  expect in_order(stacks, [calves], draws).days_and_stacks() == [(0, 0), (3, 0)]
+  no_excuse = each(short_on(calves, 1), short_on(Need { ..calves, herd_id: 2 }, 0))
+  expect in_order(stacks, [calves], draws, [no_excuse]).days_and_stacks() == [(0, 0), (3, 0)]
+  expect in_order(stacks, [calves], draws, [short_on(calves, 0)]).days_and_stacks()
+    == [(0, 0), (1, 0)]
 }

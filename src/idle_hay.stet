@@ -3,7 +3,7 @@
 import time { DayNumber }
 import ./feeding { Schedule, Shortage }
 import ./hay { Need, Stack, never_overlap }
-import ./promises { Promises, Terms }
+import ./promises { Promises }
 import ./rationing { Rationed, is_fair }
 import ./reserves { Limit, Reserves }
 import ./yard { Yard, bales_taken }
@@ -52,11 +52,17 @@ pub fn feed_out(start: Yard, needs: [Need], rationed: Rationed) -> Schedule {
   require start.draws.is_empty()
   proved require never_overlap(needs)
   proved require is_fair(rationed.schedule) and rationed.schedule.is_for(start.stacks, needs)
+  proved require rationed.schedule.excuses.is_empty()
   claim is_settled(result, start, needs)
+
+  // A bale is only put out early in the last resort, and for a herd that rationing had left short.
+  claim result.excuses.is_empty()
+    or (feed_out_as_needed(start, needs, rationed) is none
+      and result.excuses == rationed.schedule.shortages)
   claim result.pounds_short() <= rationed.schedule.pounds_short()
 
   feed_out_as_needed(start, needs, rationed)
-    else top_up(start, needs, rationed, :regardless)
+    else top_up(start, needs, rationed, excuses: rationed.schedule.shortages)
     else panic("no herd is worse off when every promise is kept")
 }
 
@@ -70,13 +76,14 @@ pub fn feed_out_as_needed(start: Yard, needs: [Need], first: Rationed) -> Schedu
   require start.draws.is_empty()
   proved require never_overlap(needs)
   proved require is_fair(first.schedule) and first.schedule.is_for(start.stacks, needs)
-  claim if result is some(found) { is_settled(found, start, needs) }
+  proved require first.schedule.excuses.is_empty()
+  claim if result is some(found) { is_settled(found, start, needs) and found.excuses.is_empty() }
   claim if result is some(found) { found.pounds_short() <= first.schedule.pounds_short() }
 
   var rationed = first
   for _ in 0..max_tries {
     // Rationing again can change which rows are opened, and needier herds mustn't pay for that.
-    if top_up(start, needs, rationed, :if_needed) is some(found)
+    if top_up(start, needs, rationed, excuses: []) is some(found)
         and found.pounds_short() <= first.schedule.pounds_short() {
       return found
     }
@@ -99,17 +106,19 @@ fn release_idle(rationed: Rationed) -> Reserves {
 
 // Repeats a schedule's feedings, and makes up its shortages from the bales that it left. Each pass
 // may open rows or end holds for the next. Returns none if a pass leaves any herd worse off.
-fn top_up(start: Yard, needs: [Need], rationed: Rationed, terms: Terms) -> Schedule? {
+fn top_up(start: Yard, needs: [Need], rationed: Rationed, excuses: [Shortage]) -> Schedule? {
   require start.draws.is_empty()
   proved require never_overlap(needs)
   proved require is_fair(rationed.schedule) and rationed.schedule.is_for(start.stacks, needs)
+  proved require rationed.schedule.excuses.is_empty()
   claim if result is some(found) { is_settled(found, start, needs) }
+  claim if result is some(found) { found.excuses.is_empty() or found.excuses == excuses }
   claim if result is some(found) { found.pounds_short() <= rationed.schedule.pounds_short() }
 
   var schedule = rationed.schedule
   while find_idle(schedule).any(idle => idle is not none) {
     held = hold_for_neediest(start.stacks, schedule.shortages)
-    promised = Promises(start.stacks.size, schedule.yard.draws, terms)
+    promised = Promises(start.stacks.size, schedule.yard.draws, excuses)
     next = feeding.schedule(start, needs, rationed.preferred, held, promised)
     if not is_better(next, schedule) or rationing.is_anyone_deprived(next) { return none }
     schedule = next

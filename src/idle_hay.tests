@@ -7,7 +7,8 @@ fn Farm.takes_last_resort(self) -> Bool {
   (start, needs) = (Yard(@stacks), @season.needs)
   rationed = planner.ration_in_best_order(start, needs)
   before = rationed.schedule
-  after = top_up(start, needs, rationed, :regardless) else panic("the last resort gave up")
+  after =
+    top_up(start, needs, rationed, excuses: before.shortages) else panic("the last resort gave up")
   kept = Set.of(after.yard.draws)
   expect before.yard.draws.all(draw => kept.has(draw))
 

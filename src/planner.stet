@@ -25,6 +25,8 @@ pub fn best_schedule(stacks: [Stack], needs: [Need]) -> Schedule {
   proved require never_overlap(needs)
   claim rationing.is_fair(result) and result.is_for(stacks, needs)
   claim idle_hay.leaves_none(result)
+  claim result.excuses.is_empty()
+    or result.excuses == ration_in_best_order(Yard(stacks), needs).schedule.shortages
   claim every need in needs {
     every day: DayNumber {
       if goes_short(feeders_of(result.yard, needs), need, day) {
@@ -43,6 +45,7 @@ pub fn ration_in_best_order(start: Yard, needs: [Need]) -> Rationed {
   require start.draws.is_empty()
   proved require never_overlap(needs)
   claim rationing.is_fair(result.schedule) and result.schedule.is_for(start.stacks, needs)
+  claim result.schedule.excuses.is_empty()
 
   stacks = start.stacks
   use_counts: List<Size> = stacks.map(stack => needs.count(need => stack.is_as_good_as(need.least)))

@@ -30,6 +30,7 @@ pub fn ration(start: Yard, needs: [Need], preferred: [Size], take held: Reserves
   require start.draws.is_empty()
   proved require never_overlap(needs)
   claim is_fair(result.schedule) and result.schedule.is_for(start.stacks, needs)
+  claim result.schedule.excuses.is_empty()
 
   loop {
     schedule = feeding.schedule(start, needs, preferred, held, Promises(start.stacks.size))

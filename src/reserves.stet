@@ -27,9 +27,16 @@ pub fn Reserves.add(edit self, stack: Size, limit: Limit) {
   limits.push(limit)
 }
 
+pub spec fn Reserves.allows_any(self, stack: Size, need: Need, day: DayNumber) -> Bool {
+  stack < @limits.size and every limit in @limits[stack] {
+    if limit.applies_to(need, day) { limit.bales > 0 }
+  }
+}
+
 // How many of the `wanted` bales a herd may take.
 pub fn Reserves.allowed(self, stack: Size, need: Need, day: DayNumber, wanted: Bales) -> Bales {
   claim result <= wanted
+  claim if wanted > 0 { (result > 0) == @allows_any(stack, need, day) }
 
   var bales = wanted
   for limit in @limits[stack] {

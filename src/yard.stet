@@ -12,6 +12,7 @@ pub spec fn bales_taken(draws: [Draw], stack: Int) -> Int {
 // Whether a hand who has made the `earlier` draws, and no others, can make this one.
 pub spec fn is_possible(stacks: [Stack], earlier: [Draw], draw: Draw) -> Bool {
   draw.stack < stacks.size
+    and draw.bales > 0
     and bales_taken(earlier, draw.stack) + draw.bales <= stacks[draw.stack].bales
     and every front in 0..stacks.size {
       if stacks[front].spot.is_in_front_of(stacks[draw.stack].spot) {
@@ -89,7 +90,7 @@ pub fn Yard.can_feed(self, stack: Size, need: Need, day: DayNumber) -> Bool {
 pub spec fn Yard.can_draw(self, draw: Draw) -> Bool {
   draw.stack < @stacks.size
     and @can_feed(draw.stack, draw.need, draw.day)
-    and draw.bales <= @left[draw.stack]
+    and 1 <= draw.bales <= @left[draw.stack]
 }
 
 pub fn Yard.draw(edit self, draw: Draw) {

@@ -1,5 +1,5 @@
-// The proof that a schedule's shortages are just what its draws leave lacking. Partway through
-// `day`, the needs in `done` have had their turn.
+// The proof that a schedule's shortages are just what its draws leave lacking, and that it's
+// sparing. Partway through `day`, the needs in `done` have had their turn.
 part of feeding
 
 // The last day for which a herd has been fed.
@@ -81,6 +81,22 @@ spec fn is_meal(
       has_nothing_after(after, need.herd_id, day)
         and noted(after, need.herd_id, day) == after_meal(stacks, kept, need, given)
     }
+}
+
+spec fn is_sparing_meal(
+  stacks: [Stack],
+  before: Map<Int, Leftover>,
+  excuses: [Shortage],
+  need: Need,
+  day: Int,
+  given: [Draw],
+) -> Bool {
+  carried = usable(stacks, noted(before, need.herd_id, day - 1), need)
+  are_all_needed(
+    stacks,
+    given,
+    need.daily_lb - if is_excused(excuses, need, day) { 0 } else { carried },
+  )
 }
 
 // What one call of `add_shortage` does.
@@ -412,6 +428,62 @@ proof fn keeps_days(
         + Int(lacking > 0 and any_need == need and other == day)
     if any_need.herd_id != need.herd_id or other < day {
       lacks_the_same(before, after, need, day, any_need, other)
+    }
+  }
+}
+
+proof fn stays_sparing(
+  before: Feeders,
+  after: Feeders,
+  kept: Map<Int, Leftover>,
+  listed: [Shortage],
+  excuses: [Shortage],
+  day: DayNumber,
+  order: [Need],
+  at: Int,
+) {
+  require never_overlap(before.needs) and is_permutation(order, before.needs)
+  require 0 <= at < order.size and order[at].first <= day <= order[at].last
+  require adds_draws(before, after, order[at], day)
+  require is_sparing_meal(
+    before.stacks,
+    kept,
+    excuses,
+    order[at],
+    day,
+    after.draws[before.draws.size..],
+  )
+  require is_up_to_date(before, kept, listed, day, order[..at]) and is_sparing(before, excuses)
+  claim is_sparing(after, excuses)
+
+  spec need = order[at]
+  is_the_only_need(before.needs, order, at, day)
+  keeps_draws(before, after, need, day, order[..at], order[..at + 1])
+  prove noted(kept, need.herd_id, day - 1) == before.at_dusk(need.herd_id, day - 1)
+  prove every any_need in after.needs {
+    every other: DayNumber {
+      if any_need.first <= other <= any_need.last {
+        counted = if is_excused(excuses, any_need, other) {
+          0
+        } else {
+          after.carried(any_need, other)
+        }
+
+        are_all_needed(
+          after.stacks,
+          after.given(any_need.herd_id, other),
+          any_need.daily_lb - counted,
+        )
+      }
+    }
+  } by {
+    if any_need.herd_id != need.herd_id or other < day {
+      leaves_alone(before, after, need, day, any_need.herd_id, other)
+      leaves_alone(before, after, need, day, any_need.herd_id, other - 1)
+    } else if other == day {
+      leaves_alone(before, after, need, day, need.herd_id, day - 1)
+    } else {
+      prove after.given(need.herd_id, other) == []
     }
   }
 }
