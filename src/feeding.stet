@@ -4,7 +4,7 @@ part proofs/feeding
 import time { DayNumber }
 import ./feeders { Feeders, Remains, after_meal, are_all_needed, pounds_in, usable, weight }
 import ./hay { Bales, Need, Stack, never_overlap }
-import ./nutrition { Stage }
+import ./nutrition { Quality, Stage }
 import ./promises { Promises }
 import ./reserves { Reserves }
 import ./yard { Draw, Yard }
@@ -14,6 +14,10 @@ pub data Shortage { need: Need, first: DayNumber, last: DayNumber, pounds: Size 
 
 pub spec fn Shortage.takes_in(self, need: Need, day: Int) -> Bool {
   @need == need and @first <= day <= @last
+}
+
+pub spec fn Shortage.is_of(self, herd_id: Int, least: Quality) -> Bool {
+  @need.herd_id == herd_id and @need.least == least
 }
 
 pub type Schedule {

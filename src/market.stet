@@ -5,10 +5,10 @@ import ./hay { Bales, Need, Stack }
 import ./nutrition { Quality }
 import ./planner
 import ./season { Season }
-import ./yard { Yard, bales_taken }
+import ./yard { Draw, Yard, bales_taken }
 
 // No bale is both fed and sold, and whatever stands in front of one that's sold is fed or sold too.
-spec fn can_be_sold(yard: Yard, sale: [Bales]) -> Bool {
+pub spec fn can_be_sold(yard: Yard, sale: [Bales]) -> Bool {
   sale.size == yard.stacks.size and every at, stack in yard.stacks {
     sale[at] + bales_taken(yard.draws, at) <= stack.bales and every front, other in yard.stacks {
       if sale[at] > 0 and other.spot.is_in_front_of(stack.spot) {
@@ -30,6 +30,15 @@ pub fn for_sale(schedule: Schedule, season: Season) -> List<Bales> {
     every bales in result { bales == 0 }
   }
 
+  // The farm that the sale leaves has nothing to buy.
+  claim result.all(bales => bales == 0) or can_do_without(schedule.yard.stacks, result, season)
+
+  // All the spare hay is offered, if the farm can do without it.
+  claim if schedule.shortages.is_empty() and season.gaps.is_empty() {
+    spare = surplus(schedule.yard, season.first.day_number())
+    result == spare or not can_do_without(schedule.yard.stacks, spare, season)
+  }
+
   yard = schedule.yard
   if not schedule.shortages.is_empty() or not season.gaps.is_empty() {
     return List.filled(yard.stacks.size, Bales(0))
@@ -46,7 +55,24 @@ pub fn for_sale(schedule: Schedule, season: Season) -> List<Bales> {
   sale
 }
 
+// It's only for claims.
+fn can_do_without(stacks: [Stack], sale: [Bales], season: Season) -> Bool {
+  planner.best_schedule(after_sale(stacks, sale), season.needs).shortages.is_empty()
+}
+
 fn after_sale(stacks: [Stack], sale: [Bales]) -> List<Stack> {
+  claim every rest in result {
+    any at, stack in stacks {
+      at < sale.size
+        and rest.bales == stack.bales - sale[at]
+        and rest == Stack { ..stack, bales: rest.bales }
+    }
+  }
+
+  claim every at, stack in stacks {
+    sale[at] == stack.bales or result.has(Stack { ..stack, bales: stack.bales - sale[at] })
+  }
+
   List
     .filled_by(stacks.size, at => Stack { ..stacks[at], bales: stacks[at].bales - sale[at] })
     .filter(stack => stack.bales > 0)
@@ -88,9 +114,25 @@ fn can_go(yard: Yard, stack: Size, today: DayNumber) -> Bool {
   }
 }
 
-// The day on which the herds finish with the rows in front of a stack.
+// Whether `day` has the last feeding from a row in front of a stack, or is today if there's none.
+pub spec fn is_freed_on(yard: Yard, stack: Int, day: Int, today: Int) -> Bool {
+  if yard.draws.any(draw => is_from_the_front(yard, draw, stack)) {
+    yard.draws.all(draw => not is_from_the_front(yard, draw, stack) or draw.day <= day)
+      and yard.draws.any(draw => is_from_the_front(yard, draw, stack) and draw.day == day)
+  } else {
+    day == today
+  }
+}
+
+spec fn is_from_the_front(yard: Yard, draw: Draw, stack: Int) -> Bool {
+  0 <= stack < yard.stacks.size
+    and draw.stack < yard.stacks.size
+    and yard.stacks[draw.stack].spot.is_in_front_of(yard.stacks[stack].spot)
+}
+
 pub fn free_from(yard: Yard, stack: Size, today: DayNumber) -> DayNumber {
   require stack < yard.stacks.size
+  claim is_freed_on(yard, stack, result, today)
 
   spot = yard.stacks[stack].spot
   last = yard.draws.last_where(draw => yard.stacks[draw.stack].spot.is_in_front_of(spot))
@@ -101,15 +143,39 @@ pub type BoughtPounds = Int where 10 <= it <= 5_000
 
 pub data Purchase { herd_id: Int, least: Quality, needed_by: DayNumber, pounds: Size }
 
+pub spec fn pounds_to_buy(shortages: [Shortage], herd_id: Int, least: Quality) -> Int {
+  shortages.sum(each => if each.is_of(herd_id, least) { each.pounds } else { 0 })
+}
+
+// Each shortage is bought for in time, and each purchase is just what its herd lacks of its
+// quality.
+spec fn are_for(bought: [Purchase], shortages: [Shortage]) -> Bool {
+  shortages.all(shortage => {
+    bought.any(
+      each => shortage.is_of(each.herd_id, each.least) and each.needed_by <= shortage.first
+    )
+  })
+    and every at, each in bought {
+      each.pounds == pounds_to_buy(shortages, each.herd_id, each.least)
+        and bought[..at].all(other => (other.herd_id, other.least) != (each.herd_id, each.least))
+    }
+}
+
 // Returns one for each herd and quality, with the most urgent first, as `shortages` has them.
 pub fn purchases(shortages: [Shortage]) -> List<Purchase> {
   claim result.sum(each => each.pounds) == shortages.sum(each => each.pounds)
+  claim are_for(result, shortages)
 
   var found = List<Purchase>()
-  for shortage in shortages {
+  for done, shortage in shortages {
+    invariant are_for(found, shortages[..done])
+
     (herd_id, least) = (shortage.need.herd_id, shortage.need.least)
     match found.find_where(each => each.herd_id == herd_id and each.least == least) {
-      some(at) => found[at].pounds += shortage.pounds
+      some(at) => {
+        found[at].pounds += shortage.pounds
+        found[at].needed_by = min(found[at].needed_by, shortage.first)
+      }
       none =>
         found.push(Purchase { herd_id, least, needed_by: shortage.first, pounds: shortage.pounds })
     }
