@@ -5,7 +5,6 @@ import ./farms { Farm, random_farm, recorded_farm }
 import ./hay { Need }
 import ./idle_hay
 import ./nutrition { Stage }
-import ./yard { Yard }
 
 fn Farm.plan(self) -> Plan {
   named = @stacks.map(stack => Named { stack, cutting: "", place: "" })
