@@ -116,5 +116,29 @@ pub Migrations is db.Schema {
       "stack",
       "new.cover = old.cover and new.since = old.since and new.spoiled_before = old.spoiled_before",
     ),
+
+    // These two repeat the rates in src/weathering.stet. To change a rate, replace them too.
+    db_rules.on_insert(
+      "stacking_keeps_the_loss",
+      "entry",
+      """
+        new.kind <> 'stacked' or exists (
+          select 1 from stack made join cutting on cutting.id = made.cutting_id
+          where made.id = new.to_stack and made.since = new.day and new.day >= cutting.baled_on
+            and made.spoiled_before = least(100000, 100 * (new.day - cutting.baled_on)))
+        """,
+    ),
+    db_rules.on_insert(
+      "moving_keeps_the_loss",
+      "entry",
+      """
+        new.kind <> 'moved' or exists (
+          select 1 from stack made join stack source on source.cutting_id = made.cutting_id
+          where made.id = new.to_stack and source.id = new.from_stack
+            and made.since = new.day and new.day >= source.since
+            and made.spoiled_before = least(100000, source.spoiled_before + (new.day - source.since)
+              * case source.cover when 'shed' then 15 when 'tarp' then 40 when 'open' then 100 end))
+        """,
+    ),
   ]
 }

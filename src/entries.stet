@@ -65,7 +65,15 @@ data Stacking is Json {
 }
 
 fn stack_bales(hand: Hand, edit tx: Tx, new: Stacking) -> Created<Entry> {
-  cutting = error.found(tx.find<Cutting>(access.cuttings(hand.reader), new.cutting_id))
+  // The stack starts with what its hay lost in the open since it was baled.
+  claim before add_stack(_, _, _, _, stored, _) {
+    stored.since == new.day.day_number()
+      and last find_cutting(_, _, new.cutting_id) returned cutting
+      and stored.spoiled_before
+        == weathering.in_field(cutting.baled_on.day_number()).spoiled_on(stored.since)
+  }
+
+  cutting = find_cutting(edit tx, hand, new.cutting_id)
   place = error.found(tx.find<Place>(access.places(hand.reader), new.place_id))
   calendar.refuse_future("day", new.day)
   if new.day < cutting.baled_on { fail error.conflict("the hay wasn't baled by that day") }
@@ -75,6 +83,10 @@ fn stack_bales(hand: Hand, edit tx: Tx, new: Stacking) -> Created<Entry> {
   spot = hay.Spot { place_id: new.place_id, row: new.row }
   to_stack = add_stack(edit tx, hand, new.cutting_id, spot, exposure, new.bales)
   record(edit tx, hand, :stacked, new.day, new.bales, to_stack: to_stack)
+}
+
+fn find_cutting(edit tx: Tx, hand: Hand, id: Int) -> Cutting {
+  error.found(tx.find<Cutting>(access.cuttings(hand.reader), id))
 }
 
 // In these a `day` that's left out is today.
@@ -91,6 +103,14 @@ data Removal is Json { bales: SomeBales, day: Day? = none }
 
 // The bales become a stack of their own, since their neighbors have been through other weather.
 fn move_bales(hand: Hand, edit tx: Tx, id: Int, new: Moving) -> Created<Entry> {
+  // The new stack is the bales that were taken, and starts with all that they had lost by that day.
+  claim before add_stack(_, _, cutting_id, _, stored, bales) {
+    last take_bales(_, _, id, bales, day) returned source
+      and cutting_id == source.cutting_id
+      and stored.since == day.day_number()
+      and stored.spoiled_before == source.exposure().spoiled_on(stored.since)
+  }
+
   place = error.found(tx.find<Place>(access.places(hand.reader), new.place_id))
   day = new.day else calendar.today()
   source = take_bales(edit tx, hand, id, new.bales, day)

@@ -111,6 +111,51 @@ test "the database refuses a count with no entry, and a loss that's undone" {
   })
 }
 
+// Records by plain SQL that a bale of stack 1 was stacked in the shed, or moved there, on
+// 2027-03-01.
+fn enter_by_sql(kind: Kind, spoiled_before: Int) {
+  source = if kind is :moved { some(1) } else { none }
+  db.transaction(tx => {
+    tx.execute("update stack set bales = bales - 1 where id = {source}")
+    made = row.required(tx.execute_one<Int>("""
+      insert into stack (cutting_id, place_id, row_number, cover, since, spoiled_before, bales)
+      values (1, 2, 1, 'shed', '2027-03-01', {spoiled_before}, 1) returning id
+      """))
+    tx.execute("""
+      insert into entry (kind, day, bales, from_stack, to_stack, recorded_by)
+      values ({kind}, '2027-03-01', 1, {source}, {made}, 1)
+      """)
+  })
+}
+
+test "the database refuses a new stack that doesn't start with what its hay had lost" {
+  with_server(() => {
+    set_up_farm()
+    with db.Pool = db.new_pool(), db.Db = test_db.of_scene() {
+      for kind in [Kind.stacked, :moved] {
+        for wrong in [0, 9_999, 10_001] { expect enter_by_sql(kind, wrong) fails _ }
+        expect enter_by_sql(kind, 10_000) succeeds
+      }
+    }
+  })
+}
+
+test "hay that's wholly spoiled can still be stacked and moved, however old it is" {
+  with_server(() => {
+    (cutting, place) = (add_cutting("Old", "0001-01-01"), add_place("Fence", "open"))
+    for day in ["0001-01-01", "2027-03-01"] {
+      id = scene.add_stack(cutting, place, 1, 1, day)
+      expect farmer().post("/stacks/{id}/move", `{"place_id":1,"cover":"shed","bales":1}`).status()
+        == 201
+    }
+
+    listed = farmer().get("/stacks")
+    for at in 0..2 {
+      expect listed.json_at("stacks.{at}.spoiled_percent") == "100.000"
+    }
+  })
+}
+
 test "entries are undone latest first, and each only once" {
   with_server(() => {
     set_up_farm()

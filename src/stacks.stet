@@ -26,6 +26,9 @@ pub data Stored is Row {
 }
 
 pub fn Stored.exposure(self) -> Exposure {
+  claim (result.cover, result.spoiled_before) == (@cover, @spoiled_before)
+  claim result.since == @since.day_number()
+
   Exposure { cover: @cover, since: @since.day_number(), spoiled_before: @spoiled_before }
 }
 
