@@ -182,3 +182,169 @@ test "only the farmer undoes a sale" {
     expect farmer().post("/entries/{id}/undo", "").status() == 200 and bales_in_first_stack() == 30
   })
 }
+
+test "hands who undo and record at once leave the counts as one order of them would" {
+  with_server(() => {
+    set_up_farm()
+    hands = ["ann", "bo", "cy"].map(name => hire(name, "hand"))
+    moved = hands[0].post("/stacks/1/move", `{"place_id":2,"bales":12}`).int_at("id")
+    statuses = simulate(only: [], () => tasks.map_index(3, i => {
+      if i == 0 {
+        return hands[i].post("/stacks/2/feed", `{"herd_id":1,"bales":5}`).status()
+      }
+
+      hands[i].post("/entries/{moved}/undo", "").status()
+    }))
+
+    listed = farmer().get("/stacks")
+    counts = List.filled_by(listed.int_at("stacks.size"), at => listed.int_at("stacks.{at}.bales"))
+    if statuses[0] == 201 {
+      expect statuses == [201, 409, 409] and counts == [18, 7]
+    } else {
+      expect statuses == [409, 200, 200] and counts == [30]
+    }
+  })
+}
+
+// ## The records against a plain list
+
+// A stack or an entry is named by how far back it is in its list.
+type Recent = Int where 0 <= it <= 2
+type Few = Int where 1 <= it <= 20
+type DaysAgo = Int where 0 <= it <= 40
+
+type Action =
+  | stack(cover: Cover, bales: Few, ago: DaysAgo)
+  | move(from: Recent, cover: Cover, bales: Few, ago: DaysAgo)
+  | remove(from: Recent, how: Leaving, bales: Few)
+  | undo(entry: Recent)
+  | let_pass(days: Few)
+
+type Leaving = feed | sell | discard
+type Actions = List<Action> where it.size <= 16
+
+// `covers` has the cover that its hay was under on each day since the baling, which is day 0. The
+// last of them goes on from then.
+data PaperStack { id: Int, bales: Int, covers: List<Cover> }
+
+// `from` and `to` are positions in the list of stacks.
+data PaperEntry { id: Int, bales: Int, from: Int?, to: Int?, is_undone: Bool = false }
+data Paper { stacks: List<PaperStack>, entries: List<PaperEntry>, today: Int }
+
+fn PaperStack.covers_until(self, day: Int) -> List<Cover> {
+  List.filled_by(day, each => @covers[min(each, @covers.size - 1)])
+}
+
+fn PaperStack.percent_lost(self, day: Int) -> Text {
+  thousandths = @covers_until(day).sum(cover => match cover {
+    :shed => 15
+    :tarp => 40
+    :open => 100
+  })
+
+  "{thousandths / 1_000}.{(thousandths % 1_000).zero_pad(3)}"
+}
+
+fn new_stack_body(cover: Cover, bales: Int, day: Int) -> Text {
+  date = Date.parse("2026-11-21")?.plus_days(day) else panic("that's a date")
+  "\"place_id\":1,\"cover\":\"{cover.name}\",\"bales\":{bales},\"day\":\"{date}\""
+}
+
+// Sends an entry, and notes it if it should be accepted. `covers` is for the stack that it makes.
+fn Paper.enter(edit self, path: Str, fields: Str, bales: Int, from: Int?, covers: List<Cover>?) {
+  reply = farmer().post(path, "\{{fields}}")
+  if from is some(at) {
+    source = @stacks[at]
+    is_too_soon = covers is some(made) and made.size < source.covers.size
+    if bales > source.bales or is_too_soon {
+      expect reply.status() == 409
+      return
+    }
+
+    @stacks[at].bales -= bales
+  }
+
+  to = if covers is none { none } else { some(Int(@stacks.size)) }
+  if covers is some(made) {
+    @stacks.push(PaperStack { id: reply.int_at("to_stack"), bales, covers: made })
+  }
+
+  @entries.push(PaperEntry { id: reply.int_at("id"), bales, from, to })
+}
+
+fn Paper.undo(edit self, at: Int) {
+  entry = @entries[at]
+  status = farmer().post("/entries/{entry.id}/undo", "").status()
+  is_built_on =
+    entry.to is not none and @entries.any(each => each.from == entry.to and not each.is_undone)
+  expect status == if is_built_on { 409 } else { 200 }
+  if is_built_on or entry.is_undone { return }
+
+  if entry.from is some(from) { @stacks[from].bales += entry.bales }
+  if entry.to is some(to) { @stacks[to].bales -= entry.bales }
+  @entries[at].is_undone = true
+}
+
+fn Paper.act(edit self, action: Action) {
+  match action {
+    :stack(cover, bales, ago) => {
+      fields = "\"cutting_id\":1,{new_stack_body(cover, bales, @today - ago)}"
+      @enter("/stacks", fields, bales, none, List.filled(@today - ago, Cover.open) + [cover])
+    }
+    :move(from, cover, bales, ago) => {
+      (at, day) = (max(@stacks.size - 1 - from, 0), @today - ago)
+      covers = @stacks[at].covers_until(day) + [cover]
+      @enter("/stacks/{@stacks[at].id}/move", new_stack_body(cover, bales, day), bales, at, covers)
+    }
+    :remove(from, how, bales) => {
+      at = max(@stacks.size - 1 - from, 0)
+      fields = "\"bales\":{bales}" + if how is :feed { `,"herd_id":1` } else { "" }
+      @enter("/stacks/{@stacks[at].id}/{how.name}", fields, bales, at, none)
+    }
+    :undo(entry) => @undo(max(@entries.size - 1 - entry, 0))
+    :let_pass(days) => {
+      scenarios.move_clock(24h * days)
+      @today += days
+    }
+  }
+}
+
+fn follow_on_paper(actions: [Action]) {
+  with_server(() => {
+    set_up_farm()
+    var paper = Paper {
+      stacks: [PaperStack { id: 1, bales: 30, covers: [:open] }],
+      entries: [PaperEntry { id: 1, bales: 30, from: none, to: 0 }],
+      today: 100,
+    }
+
+    for action in actions {
+      paper.act(action)
+      (listed, in_store) = (farmer().get("/stacks"), paper.stacks.filter(each => each.bales > 0))
+      expect listed.int_at("stacks.size") == in_store.size
+      for at, stack in in_store {
+        expect listed.int_at("stacks.{at}.id") == stack.id
+        expect listed.int_at("stacks.{at}.bales") == stack.bales
+        expect listed.json_at("stacks.{at}.spoiled_percent") == stack.percent_lost(paper.today)
+      }
+    }
+  })
+}
+
+test "each stack's count and loss agree with a plain list of where its hay has been" (
+  actions: Actions,
+) {
+  set_time_limit(120s)
+  follow_on_paper(actions)
+}
+
+test "hay that's moved from one cover to the next keeps what it lost under each" {
+  follow_on_paper([
+    :move(0, :tarp, 20, 30),
+    :move(0, :shed, 15, 10),
+    :let_pass(3),
+    :move(0, :open, 10, 1),
+    :move(0, :shed, 5, 0),
+    :let_pass(2),
+  ])
+}
