@@ -1,79 +1,32 @@
 #!/usr/bin/env python3
-"""Runs the built server on a farm that fills every quota, and asks for a year's plan."""
+"""Runs the built server on a farm that fills every quota, and follows a year's plan on paper."""
+import collections
 import datetime
-import http.client
-import json
 import os
 import random
 import subprocess
 import time
 
-TOKEN = "a token for the largest farm"
-STAGES = ["maintenance", "growing", "nursing", "near_calving"]
-today = datetime.date.today()
-baled_on = str(today - datetime.timedelta(days=100))
-rng = random.Random(1)
-connection = http.client.HTTPConnection("127.0.0.1", int(os.environ["PORT"]), timeout=60)
+from farm import TOKEN, Farm, baled_on, year_plan
 
-
-def call(method, path, body=None, status=None):
-    headers = {"authorization": f"Bearer {TOKEN}", "content-type": "application/json"}
-    connection.request(method, path, None if body is None else json.dumps(body), headers)
-    reply = connection.getresponse()
-    text = reply.read()
-    assert reply.status == status if status else reply.status < 300, (path, reply.status, text)
-    return json.loads(text) if text else None
-
-
-def wait_until_up():
-    for _ in range(300):
-        try:
-            connection.request("GET", "/healthz")
-            connection.getresponse().read()
-            return
-        except OSError:
-            connection.close()
-            time.sleep(0.1)
-    raise SystemExit("the server didn't start")
-
-
-def stack_hay():
-    for n in range(1, 101):
-        call("POST", "/places", {"name": f"Place {n}", "cover": rng.choice(["shed", "tarp", "open"])})
-        cutting = {"name": f"Cutting {n}", "baled_on": baled_on, "bale_lb": rng.randint(900, 1500)}
-        call("POST", "/cuttings", cutting)
-        call("POST", f"/cuttings/{n}/tests", {
-            "sampled_on": baled_on, "dry_matter_percent": 85,
-            "tdn_percent": rng.randint(50, 66), "protein_percent": rng.randint(8, 18)})
-
-    for n in range(1001):
-        stack = {"cutting_id": rng.randint(1, 100), "place_id": 1 + n % 100, "row": 1 + n // 100,
-                 "bales": rng.randint(10, 90), "day": baled_on}
-        call("POST", "/stacks", stack, status=201 if n < 1000 else 409)
-
-
-def set_needs(head):
-    for herd in range(1, 51):
-        for n in range(-1, 14):
-            year, month = divmod(today.year * 12 + today.month - 1 + n, 12)
-            call("PUT", f"/herds/{herd}/needs/{year}-{month + 1:02}", {
-                "stage": rng.choice(STAGES), "head": head, "daily_lb_per_head": 28.5,
-                "min_tdn_percent": rng.randint(48, 60), "min_protein_percent": rng.randint(7, 12)})
+farm = Farm(int(os.environ["PORT"]), random.Random(1))
 
 
 def plan():
     started = time.monotonic()
-    found = call("GET", f"/plan?grass_on={today + datetime.timedelta(days=344)}")
+    found = farm.call("GET", year_plan)
     print(f"{time.monotonic() - started:.2f} s, {len(found['feedings'])} feedings,",
           f"{found['bales_for_sale']} to sell, {found['bales_to_buy']} to buy", flush=True)
     assert len(found["stacks"]) == 1000 and not found["missing_needs"]
     check_no_hay_is_idle(found)
+    check_counts(found)
+    check_purchases(found)
     return found
 
 
 def check_no_hay_is_idle(found):
     """Hay that's left unused is too poor, or still blocked, on the day when a purchase is needed."""
-    quality = {stack["id"]: stack["quality"] for stack in call("GET", "/stacks")["stacks"]}
+    quality = {stack["id"]: stack["quality"] for stack in farm.call("GET", "/stacks")["stacks"]}
     for stack in found["stacks"]:
         if not stack["unused"] or stack["stays_blocked"]:
             continue
@@ -85,22 +38,90 @@ def check_no_hay_is_idle(found):
             assert not suits or bought["needed_by"] <= last_blocked, (stack, bought)
 
 
+def check_counts(found):
+    """Each feeding is of bales that are there and in reach, and each stack's line adds them up."""
+    left = {stack_id: stack["bales"] for stack_id, stack in farm.stacks.items()}
+    places, for_calving = collections.defaultdict(list), collections.Counter()
+    for stack_id, stack in farm.stacks.items():
+        places[stack["place_id"]].append(stack_id)  # They were stacked from the front, one to a row.
+
+    for feeding in found["feedings"]:
+        stack_id, day = feeding["stack_id"], datetime.date.fromisoformat(feeding["day"])
+        rows = places[farm.stacks[stack_id]["place_id"]]
+        assert rows[0] == stack_id and 1 <= feeding["bales"] <= left[stack_id], feeding
+        left[stack_id] -= feeding["bales"]
+        if not left[stack_id]:
+            rows.pop(0)
+        if farm.needs[feeding["herd_id"], day.year, day.month]["stage"] == "near_calving":
+            for_calving[stack_id] += feeding["bales"]
+
+    for line in found["stacks"]:
+        assert line["for_sale"] + line["unused"] == left[line["id"]], line
+        assert line["for_calving"] == for_calving[line["id"]], line
+    assert found["bales_reserved_for_calving"] == sum(for_calving.values())
+    assert found["bales_for_sale"] == sum(line["for_sale"] for line in found["stacks"])
+
+
+def sound_pounds(stack, day):
+    cutting = farm.cuttings[stack["cutting_id"]]
+    daily_loss = {"shed": 15, "tarp": 40, "open": 100}[farm.covers[stack["place_id"]]]
+    sound = 100_000 - daily_loss * (day - baled_on).days
+    return cutting["bale_lb"] * cutting["dry_matter_percent"] // 100 * sound // 100_000
+
+
+def is_good_enough(stack, need):
+    cutting = farm.cuttings[stack["cutting_id"]]
+    return all(cutting[name] >= need[f"min_{name}"] for name in ["tdn_percent", "protein_percent"])
+
+
+def check_purchases(found):
+    """The plan buys just what the herds lack, going by the records that were sent to the server."""
+    given, lacking = collections.defaultdict(list), collections.Counter()
+    for feeding in found["feedings"]:
+        given[feeding["herd_id"], feeding["day"]].append(feeding)
+
+    first = datetime.date.fromisoformat(found["first_day"])
+    days = (datetime.date.fromisoformat(found["last_day"]) - first).days + 1
+    assert days >= 364
+    for herd in range(1, 51):
+        in_feeder, stack = 0, None
+        for day in (first + datetime.timedelta(days=n) for n in range(days)):
+            need = farm.needs[herd, day.year, day.month]
+            if stack and not is_good_enough(stack, need):
+                in_feeder = 0
+            newest = in_feeder
+            for feeding in given[herd, str(day)]:
+                stack = farm.stacks[feeding["stack_id"]]
+                assert is_good_enough(stack, need), feeding
+                newest = feeding["bales"] * sound_pounds(stack, day)
+                in_feeder += newest
+
+            spare = in_feeder - (need["head"] * 285 + 9) // 10
+            if spare < 0:
+                lacking[herd, need["min_tdn_percent"], need["min_protein_percent"]] -= spare
+            in_feeder = max(min(spare, newest), 0)
+
+    bought = {(line["herd_id"], line["at_least"]["tdn_percent"], line["at_least"]["protein_percent"]):
+              line["bales"] for line in found["to_buy"]}
+    assert bought == {key: (pounds + 999) // 1000 for key, pounds in lacking.items()}
+    assert found["bales_to_buy"] == sum(bought.values())
+
+
 # The audit log has a line for each of the thousands of writes, which would bury a failure.
 server = subprocess.Popen(
     [os.environ["PROGRAM"]], env={**os.environ, "FARMER_TOKEN": TOKEN}, stderr=subprocess.DEVNULL)
 try:
-    wait_until_up()
-    stack_hay()
-    assert len(call("GET", "/stacks")["stacks"]) == 1000
-    for n in range(50):
-        call("POST", "/herds", {"name": f"Herd {n}"})
+    farm.wait_until_up(seconds=30)
+    farm.set_up()
+    farm.stack_hay(places=100)
+    assert len(farm.call("GET", "/stacks")["stacks"]) == 1000
 
-    set_needs(head=30)
+    farm.set_needs(head=30)
     assert plan()["bales_for_sale"] > 0
 
     # A farm that's a little short takes the most rounds of reserving.
     for head in [85, 120, 100_000]:
-        set_needs(head)
+        farm.set_needs(head)
         assert plan()["bales_to_buy"] > 0
 finally:
     server.terminate()
