@@ -81,6 +81,11 @@ pub fn Stack.pounds_per_bale(self, day: DayNumber) -> Size {
 }
 
 pub fn Stack.is_as_good_as(self, least: Quality) -> Bool {
+  claim result
+    == (@analysis is some(found)
+      and found.quality.tdn_percent >= least.tdn_percent
+      and found.quality.protein_percent >= least.protein_percent)
+
   @analysis is some(analysis) and analysis.quality.meets(least)
 }
 

@@ -11,13 +11,71 @@ pub data Gap is Json { herd_id: Int, month: YearMonth }
 pub data Season { first: Date, last: Date, needs: List<Need>, gaps: List<Gap> }
   where hay.are_apart(@needs)
 
+// A herd's month is listed as missing, or was entered with no head, or has a need that's as
+// entered.
+spec fn is_allowed_for(
+  first: Date,
+  last: Date,
+  needs: [Need],
+  gaps: [Gap],
+  herd_id: Int,
+  month: YearMonth,
+  entered: [MonthlyNeed],
+) -> Bool {
+  gaps.has(Gap { herd_id, month }) or any record in entered {
+    record.herd_id == herd_id
+      and record.month == month
+      and (record.ration.head == 0 or needs.any(need => is_as_entered(need, record, first, last)))
+  }
+}
+
+spec fn is_as_entered(need: Need, record: MonthlyNeed, first: Date, last: Date) -> Bool {
+  ration = record.ration
+  need.herd_id == record.herd_id
+    and need.first == max(first.day_number(), record.month.first_day().day_number())
+    and need.last == min(last.day_number(), record.month.last_day().day_number())
+    and need.stage == ration.stage
+    and 0 <= need.daily_lb * 10 - ration.head * ration.daily_lb_per_head.units < 10
+    and need.least.tdn_percent == ration.min_tdn_percent
+    and need.least.protein_percent == ration.min_protein_percent
+}
+
 pub fn Season.new(first: Date, last: Date, herd_ids: [Int], entered: [MonthlyNeed]) -> Season {
   require first <= last
+  claim (result.first, result.last) == (first, last)
+  claim every gap in result.gaps {
+    not entered.any(each => each.herd_id == gap.herd_id and each.month == gap.month)
+  }
+
+  claim every month in first.year_month().through(last.year_month()) {
+    every herd_id in herd_ids {
+      is_allowed_for(first, last, result.needs, result.gaps, herd_id, month, entered)
+    }
+  }
 
   rations = Map.of(entered, each => ((each.herd_id, each.month), each.ration))
+  prove every each in entered { rations.has((each.herd_id, each.month)) }
   var needs = List<Need>(), gaps = List<Gap>()
-  for month in first.year_month().through(last.year_month()) {
-    for herd_id in herd_ids {
+  months = first.year_month().through(last.year_month())
+  for months_done, month in months {
+    invariant every gap in gaps { not rations.has((gap.herd_id, gap.month)) }
+    invariant every earlier in months[..months_done] {
+      every herd_id in herd_ids {
+        is_allowed_for(first, last, needs, gaps, herd_id, earlier, entered)
+      }
+    }
+
+    for herds_done, herd_id in herd_ids {
+      invariant every earlier in months[..months_done] {
+        every other in herd_ids {
+          is_allowed_for(first, last, needs, gaps, other, earlier, entered)
+        }
+      }
+
+      invariant every other in herd_ids[..herds_done] {
+        is_allowed_for(first, last, needs, gaps, other, month, entered)
+      }
+
       ration = rations.get((herd_id, month)) else {
         gaps.push(Gap { herd_id, month })
         continue
