@@ -99,6 +99,4 @@ pub proof fn no_hay_comes_from_nowhere(fed: Feeders, herd_id: Int, day: Int) {
     <= fed.given_through(herd_id, day)
 
   if day > before_any_day { no_hay_comes_from_nowhere(fed, herd_id, day - 1) }
-  prove fed.given_through(herd_id, day)
-    == fed.given_through(herd_id, day - 1) + pounds_in(fed.stacks, fed.given(herd_id, day))
 }

@@ -139,10 +139,13 @@ pub fn schedule(
   proof starts_up_to_date(feeders_of(yard, needs), leftovers, shortages, first)
   for day in first..last + 1 {
     invariant if yard.draws.last() is some(draw) { draw.day <= day }
+
+    // The leftovers and the shortages are right for every earlier day.
     invariant is_up_to_date(feeders_of(yard, needs), leftovers, shortages, day, [])
     invariant is_sparing(feeders_of(yard, needs), promised.excuses)
 
     for at, need in neediest_first {
+      // They're right for today too, for the herds that have had their turn.
       invariant is_up_to_date(
         feeders_of(yard, needs),
         leftovers,
@@ -150,8 +153,6 @@ pub fn schedule(
         day,
         neediest_first[..at],
       )
-
-      invariant is_sparing(feeders_of(yard, needs), promised.excuses)
 
       spec before = feeders_of(yard, needs)
       spec (kept, listed) = (leftovers, shortages)

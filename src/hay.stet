@@ -44,8 +44,6 @@ pub fn are_apart(needs: [Need]) -> Bool {
   claim if result { never_overlap(needs) }
 
   for at, need in needs {
-    invariant never_overlap(needs[..at])
-
     if needs[..at].any(other => other.overlaps(need)) { return false }
   }
 

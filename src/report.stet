@@ -145,8 +145,6 @@ pub fn plan(in_store: [Named], on_farm: [Herd], season: Season, bought_lb: Bough
         not goes_short(feeders_of(schedule.yard, season.needs), need, day)
       }
     }
-  } by {
-    feeding.hunger_is_listed(schedule, need, day)
   }
 
   bales_to_buy = to_buy.sum(each => each.bales)

@@ -141,10 +141,6 @@ proof fn skips(
   require 0 <= at < order.size and not order[at].first <= day <= order[at].last
   require is_up_to_date(fed, leftovers, shortages, day, order[..at])
   claim is_up_to_date(fed, leftovers, shortages, day, order[..at + 1])
-
-  prove every herd_id: Int {
-    fed_through(day, order[..at + 1], herd_id) == fed_through(day, order[..at], herd_id)
-  }
 }
 
 proof fn ends_day(
@@ -157,15 +153,6 @@ proof fn ends_day(
   require is_permutation(order, fed.needs)
   require is_up_to_date(fed, leftovers, shortages, day, order)
   claim is_up_to_date(fed, leftovers, shortages, day + 1, [])
-
-  prove every herd_id: Int {
-    fed_through(day, order, herd_id) == day or not fed.needs.any(need => need.is_for(herd_id, day))
-  }
-
-  prove has_draws(fed, day + 1, [])
-  prove has_leftovers(fed, leftovers, day + 1, [])
-  prove has_pounds(fed, shortages, day + 1, [])
-  prove has_days(fed, shortages, day + 1, [])
 }
 
 proof fn ends_complete(
@@ -202,9 +189,6 @@ proof fn leaves_alone(
   claim after.given(herd_id, other) == before.given(herd_id, other)
   claim after.at_dusk(herd_id, other) == before.at_dusk(herd_id, other)
 
-  prove after.draws == before.draws + after.draws[before.draws.size..]
-  prove after.given(herd_id, other) == before.given(herd_id, other)
-
   if other > feeders.before_any_day { leaves_alone(before, after, need, day, herd_id, other - 1) }
 }
 
@@ -231,8 +215,6 @@ proof fn is_the_only_need(needs: [Need], order: [Need], at: Int, day: DayNumber)
 
   spec herd_id = order[at].herd_id
   prove order.count(need => need.is_for(herd_id, day)) <= 1
-  prove every other, need in order { other == at or not need.is_for(herd_id, day) }
-  prove every need in needs { order.has(need) }
 }
 
 spec fn is_turn_of(needs: [Need], need: Need, day: Int, earlier: [Need], done: [Need]) -> Bool {
@@ -303,7 +285,6 @@ proof fn keeps_draws(
   claim after.given(need.herd_id, day) == after.draws[before.draws.size..]
 
   prove after.draws == before.draws + after.draws[before.draws.size..]
-  prove before.given(need.herd_id, day) == []
 }
 
 proof fn keeps_leftovers(
@@ -333,9 +314,7 @@ proof fn keeps_leftovers(
   claim after.lacking(need, day) == lacking
 
   leaves_alone(before, after, need, day, need.herd_id, day - 1)
-  prove noted(kept, need.herd_id, day - 1) == after.at_dusk(need.herd_id, day - 1)
   prove after.needs.first_where(each => each.is_for(need.herd_id, day)) == some(need)
-  prove noted(leftovers, need.herd_id, day) == after.at_dusk(need.herd_id, day)
   prove every herd_id: Int {
     if herd_id != need.herd_id {
       after.at_dusk(herd_id, fed_through(day, done, herd_id))
@@ -356,12 +335,6 @@ proof fn still_adds_up(before: Feeders, after: Feeders, need: Need, day: Int, sh
   } by {
     lacks_the_same(before, after, need, day, shortage.need, other)
   }
-
-  sum_same(
-    range_list(shortage.first, shortage.last + 1),
-    other => after.lacking(shortage.need, other),
-    other => before.lacking(shortage.need, other),
-  )
 }
 
 proof fn keeps_pounds(
@@ -389,8 +362,6 @@ proof fn keeps_pounds(
   prove every shortage in listed { adds_up(after, shortage) } by {
     still_adds_up(before, after, need, day, shortage)
   }
-
-  prove has_pounds(after, listed, day, done)
 }
 
 proof fn keeps_days(
@@ -423,9 +394,6 @@ proof fn keeps_days(
       )
     }
   } by {
-    prove shortages.count(shortage => shortage.takes_in(any_need, other))
-      == listed.count(shortage => shortage.takes_in(any_need, other))
-        + Int(lacking > 0 and any_need == need and other == day)
     if any_need.herd_id != need.herd_id or other < day {
       lacks_the_same(before, after, need, day, any_need, other)
     }
@@ -482,8 +450,6 @@ proof fn stays_sparing(
       leaves_alone(before, after, need, day, any_need.herd_id, other - 1)
     } else if other == day {
       leaves_alone(before, after, need, day, need.herd_id, day - 1)
-    } else {
-      prove after.given(need.herd_id, other) == []
     }
   }
 }
