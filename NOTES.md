@@ -2,6 +2,7 @@
 
 ## Open questions
 - **May a bale be put out before a herd has finished the one before, if the plan finds no other way to keep rule 5?** It is, until the owner decides. The herds that get the idle hay then keep their other feedings on the same days, so that rows still open on time, and what's left of the older bale isn't counted on. Fewer than 1 in 100 generated farms needed this, and the small ones far less often.
+- **Does a farm near the quotas have to get its plan within 30 seconds?** Today a rare one that's short of hay doesn't, and gets 504. Ruling that out would take a faster way to ration, or lower quotas. README.md has the measurements.
 
 ## Rules that must always hold
 1. Hay that my cows near calving need is never declared for sale, and they never go short because another herd got it.

@@ -78,4 +78,14 @@ Only tested:
 - Finding missing months, reading the records from the database, the pounds of nourishment, and the replies themselves, including `sell_from`.
 - Roles, hands who record at once, retries and crashes.
 
-The feeding order comes from rules of thumb, so `bales_to_buy` is enough, but isn't always the least possible. A farm that fills every quota gets a year's plan in about 3 seconds at most, as measured by test/largest_farm.py.
+The feeding order comes from rules of thumb, so `bales_to_buy` is enough, but isn't always the least possible.
+
+## How long a plan takes
+Nothing limits the rounds of rationing, so there's no time that every plan is known to meet. A request that takes over 30 seconds gets 504 and no plan. These are measurements on one machine:
+
+| Farms | Build | Median | Slowest |
+|-|-|-|-|
+| 150 that fill every quota, planned for a year (`slow/plan_times.py --release`) | release | 1.2 s | 6.3 s |
+| The same (`slow/plan_times.py`) | `stet run` | 4.9 s | 26 s |
+
+A search of about 2,000 more varied farms of that size, on optimized code, found 7 that took over 10 seconds, and one of those got 504. All were short of hay. Of 3,000 farms with 30 stacks, 6 herds and 200 days, the slowest took 0.03 s.
