@@ -1,7 +1,7 @@
 # Notes
 
 ## Open questions
-- **May a bale be put out before a herd has finished the one before, if the plan finds no other way to keep rule 5?** It is, until the owner decides. The herds that get the idle hay then keep their other feedings on the same days, so that rows still open on time, and what's left of the older bale isn't counted on. Fewer than 1 in 100 generated farms needed this, and the small ones far less often.
+- **May a bale be put out before a herd has finished the one before, if the plan finds no other way to keep rule 5?** It is, until the owner decides. The herds that get the idle hay then keep their other feedings on the same days, so that rows still open on time, and what's left of the older bale isn't counted on. No other herd gets a bale early, and none gets more in a day than an empty feeder would need. Fewer than 1 in 100 generated farms needed this, and the small ones far less often. A few of them open no row at all.
 - **Does a farm near the quotas have to get its plan within 30 seconds?** Today a rare one that's short of hay doesn't, and gets 504. Ruling that out would take a faster way to ration, or lower quotas. README.md has the measurements.
 
 ## Rules that must always hold

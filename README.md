@@ -60,23 +60,36 @@ A place is one line of rows, with row 1 in front. Rows that can each be reached 
 A plan has `bales_for_sale`, `bales_to_buy` and `bales_reserved_for_calving`. `feedings` is the feeding order, `stacks` says what becomes of each stack, and `to_buy` says what quality is needed by when. If moving rows out of the way would save buying, it has `bales_to_buy_if_unblocked`. If `missing_needs` isn't empty, those months weren't planned for, and nothing is for sale.
 
 ## What's proved, and what's tested
-These are proved of the calculations, for any stacks and needs:
-- A plan feeds whole bales that are there, in the order of their days, and never from a row with hay still in front of it. The hay is tested, and as good as the herd needs.
-- No bale is both fed and sold, and whatever is in front of a bale for sale is fed or sold too. Nothing is for sale if the plan has found a shortage or a missing month.
+The numbers are those of the rules in NOTES.md.
+
+**Proved of a plan,** for any stacks and needs. The proofs start from the records once they've been read, and end at the reply's fields, before it's written as JSON. They don't show that a plan is finished.
+- It feeds whole bales that are there, in the order of their days, and never from a row with hay still in front of it. The hay is tested, and as good as the herd needs (2, 3).
+- On each day of each need, the herd has enough, or what it lacks is in `to_buy`, at the right quality and with a `needed_by` that's no later. That's just the bales that it lacks, rounded up for each herd and quality (4). src/feeders.stet defines what a herd has on a day, from the feedings alone.
+- Each month of each herd is planned as it was entered, or is in `missing_needs` because it wasn't entered. Listing a plan's months, and their first and last days, is left to the standard library, and is only tested here.
+- Nothing is for sale if any herd is hungry on any day, or a month is missing (1). No bale is both fed and sold, and whatever is in front of a bale for sale is fed or sold too.
+- Each stack's counts add up to its bales, `for_calving` is what's fed from it to herds near calving, and the three totals are the sums of their lines. `sell_from` is the day of the last feeding from a row in front, or today if there's none.
+- No bale is put out before it's needed, except in the last resort at the top of NOTES.md. Then it only goes to a herd that rationing had left short on an earlier day, and no herd gets more in a day than an empty feeder would need. On how many days that happens isn't proved.
+
+**Proved of weathering** (6):
+- Hay loses what NOTES.md says under each cover, and the pounds that a plan counts in a bale are never more than it has, or as much as 2 lb less.
 - A move never gives back what a bale has lost, hay never improves with time, and better cover means less loss on every later day, until the bale would have been wholly spoiled.
+- When bales are stacked or moved, the handler gives the new stack all that they had lost by that day. The proof stops at the SQL that reads the old stack or the cutting, and stores the new stack.
 
-Checked on every call:
-- No herd goes short after a herd at a less needy stage has had hay that would suit it. The plan reserves more and starts again until that holds. That this always ends is only tested.
-- A herd goes short on a day only if every stack that suits it, and that nothing blocks that morning, is fed out by the end of the plan. The same goes for the plan behind `bales_to_buy_if_unblocked`. The plan hands out what's left until that holds, and never so that the neediest stage it affects lacks more than before. That it always gets there is only tested.
-- If all that's offered were sold today, today's plan would have nothing to buy.
-- The database refuses any write after which a stack's count disagrees with its entries, or that changes a stack's weathering.
+**Checked on every call:**
+- No herd is hungry after a herd at a less needy stage has had hay that would suit it (1). The plan reserves more and starts again until that holds. That this always ends is only tested.
+- A herd is hungry on a day only if every stack that suits it, and that nothing blocks that morning, is fed out by the end of the plan (5). The same goes for the plan behind `bales_to_buy_if_unblocked`. The plan hands out what's left until that holds, and never so that the neediest stage it affects lacks more than before. That it always gets there is only tested.
+- Those two checks read a list of shortages, which is proved to have every hungry day and no other.
+- If all that's offered were sold today, today's plan would have nothing to buy. If that's true of all the spare hay, it's all offered.
+- No herd has two needs on one day, which the proofs rely on.
+- The database refuses any write after which a stack's count disagrees with its entries (7), or that changes a stack's weathering. It also refuses a stacking or a move whose new stack doesn't start with what its hay had lost (6).
 
-Only tested:
-- That each herd is fed enough each day, or else its shortage is found and bought for. Thousands of generated farms' plans are followed on paper, with separate arithmetic.
-- That no bale is put out before it's needed, apart from the rare case at the top of NOTES.md.
-- That spare hay is offered for sale at all.
-- Finding missing months, reading the records from the database, the pounds of nourishment, and the replies themselves, including `sell_from`.
-- Roles, hands who record at once, retries and crashes.
+**Only tested:**
+- `bales_to_buy_if_unblocked`, `stays_blocked`, `is_tested`, the order of `to_buy`, and the names in a plan. Also which hay is spare when some is untested or wholly spoiled, and how much is kept back when a sale is trimmed.
+- That early bales are rare, and never put a herd two bales ahead.
+- Reading the records from the database, the date in Iowa, a new stack's cover, the nourishment in `GET /stacks`, and the JSON.
+- Roles (8), hands who record at once, retries and crashes (7).
+
+The tests follow whole plans on paper, with separate arithmetic: 3,000 small farms, 500 that have up to 60 stacks and a year of monthly records, and one that fills every quota, through the built server.
 
 The feeding order comes from rules of thumb, so `bales_to_buy` is enough, but isn't always the least possible.
 
