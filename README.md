@@ -79,7 +79,7 @@ The numbers are those of the rules in NOTES.md.
 - No herd is hungry after a herd at a less needy stage has had hay that would suit it (1). The plan reserves more and starts again until that holds. That this always ends is only tested.
 - A herd is hungry on a day only if every stack that suits it, and that nothing blocks that morning, is fed out by the end of the plan (5). The same goes for the plan behind `bales_to_buy_if_unblocked`. The plan hands out what's left until that holds, and never so that the neediest stage it affects lacks more than before. That it always gets there is only tested.
 - Those two checks read a list of shortages, which is proved to have every hungry day and no other.
-- If all that's offered were sold today, today's plan would have nothing to buy. If that's true of all the spare hay, it's all offered.
+- If all that's offered were sold today, today's plan would have nothing to buy. If no herd is hungry and no month is missing, all the spare hay is offered, unless selling it would break that.
 - No herd has two needs on one day, which the proofs rely on.
 - The database refuses any write after which a stack's count disagrees with its entries (7), or that changes a stack's weathering. It also refuses a stacking or a move whose new stack doesn't start with what its hay had lost (6).
 

@@ -32,14 +32,14 @@ pub fn Exposure.spoiled_on(self, day: DayNumber) -> Share {
   claim result >= @spoiled_before
 
   // Every 30 days take 0.45% in the shed, 1.2% under a tarp and 3% in the open.
-  claim if day >= @since and result < whole_bale {
+  claim if day >= @since {
     lost_in_30_days = match @cover {
       :shed => 450
       :tarp => 1_200
       :open => 3_000
     }
 
-    30 * (result - @spoiled_before) == lost_in_30_days * (day - @since)
+    30 * result == min(30 * @spoiled_before + lost_in_30_days * (day - @since), 30 * whole_bale)
   }
 
   days_here = max(day - @since, 0)
