@@ -99,3 +99,21 @@ test "a plan covers a day to a year, and allows three weeks for late grass unles
     }
   })
 }
+
+// A bale was made with 38.925 lb of dry matter, and 200 days in the shed have left it 37.757 lb.
+test "small square bales are counted for all that they have" {
+  with_server(() => {
+    _ = farmer().post("/cuttings", `{"name":"Squares","baled_on":"2026-08-13","bale_lb":45}`)
+    _ = farmer().post(
+      "/cuttings/1/tests",
+      `{"sampled_on":"2026-08-13","dry_matter_percent":86.5,"tdn_percent":60,"protein_percent":12}`,
+    )
+    _ = scene.add_stack(1, add_place("Loft", "shed"), 1, 2_100, "2026-08-13")
+
+    // The cows eat 77,500 lb in March, which is 2,058 bales.
+    _ = set_need(add_herd("Cows"), "2027-03", "near_calving", 100, min_tdn: 58)
+    march = farmer().get("/plan?grass_on=2027-04-01&days_late=0")
+    expect (march.int_at("bales_to_buy"), march.int_at("bales_for_sale")) == (0, 42)
+    expect farmer().get("/stacks").int_at("stacks.0.left.dry_matter_lb") == 79_290
+  })
+}
