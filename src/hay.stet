@@ -67,9 +67,10 @@ pub fn Stack.is_blocked_among(self, stacks: [Stack]) -> Bool {
 // The sound dry matter in one bale. A plan counts on nothing from hay that hasn't been tested.
 pub fn Stack.pounds_per_bale(self, day: DayNumber) -> Size {
   claim if @analysis is some(found) {
-    // The exact pounds, in parts of 1,000 for the dry matter and of a whole bale for the weather.
+    // It's short by under a thousandth of a pound, since a farm may have many small bales. `exact`
+    // is in parts of 1,000 for the dry matter and of a whole bale for the weather.
     exact = @bale_lb * found.dry_matter_percent.units * (whole_bale - @exposure.spoiled_on(day))
-    result * 1_000 * whole_bale <= exact < (result + 2) * 1_000 * whole_bale
+    result * 1_000 * whole_bale <= exact < (result * 1_000 + 1) * whole_bale
   } else {
     result == 0
   }

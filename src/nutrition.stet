@@ -1,7 +1,7 @@
 // What a bale is worth as feed, and who needs it most. Amounts are whole pounds, rounded down.
 import json { Json }
 import sql { Row }
-import ./weathering { Share }
+import ./weathering { Share, whole_bale }
 
 pub type Percent = Decimal(1) where 0 <= it <= 100
 
@@ -33,6 +33,10 @@ fn part_of(pounds: Size, percent: Percent) -> Size { pounds * percent.units / 1_
 pub fn Analysis.dry_matter(self, bale_lb: u16) -> u16 { u16(part_of(bale_lb, @dry_matter_percent)) }
 
 pub fn Analysis.nourishment(self, bales: Size, bale_lb: u16, spoiled: Share) -> Nourishment {
+  // However many bales there are, under a pound is lost to rounding.
+  claim result.dry_matter_lb
+    == bales * bale_lb * @dry_matter_percent.units * (whole_bale - spoiled) / (1_000 * whole_bale)
+
   dry_matter_lb = bales * weathering.sound_part(@dry_matter(bale_lb), spoiled)
   Nourishment {
     dry_matter_lb,

@@ -35,7 +35,7 @@ spec fn is_as_entered(need: Need, record: MonthlyNeed, first: Date, last: Date) 
     and need.first == max(first.day_number(), record.month.first_day().day_number())
     and need.last == min(last.day_number(), record.month.last_day().day_number())
     and need.stage == ration.stage
-    and 0 <= need.daily_lb * 10 - ration.head * ration.daily_lb_per_head.units < 10
+    and need.daily_lb * 10 == ration.head * ration.daily_lb_per_head.units
     and need.least.tdn_percent == ration.min_tdn_percent
     and need.least.protein_percent == ration.min_protein_percent
 }
