@@ -71,7 +71,7 @@ The numbers are those of the rules in NOTES.md.
 - No bale is put out before it's needed, except in the last resort at the top of NOTES.md. Then it only goes to a herd that rationing had left short on an earlier day, and no herd gets more in a day than an empty feeder would need. On how many days that happens isn't proved.
 
 **Proved of weathering** (6):
-- Hay loses what NOTES.md says under each cover, and the pounds that a plan counts in a bale are never more than it has, or as much as 2 lb less.
+- Hay loses what NOTES.md says under each cover, and the pounds that a plan counts in a bale are never more than it has, or as much as 0.001 lb less. A stack's dry matter is right to the pound.
 - A move never gives back what a bale has lost, hay never improves with time, and better cover means less loss on every later day, until the bale would have been wholly spoiled.
 - When bales are stacked or moved, the handler gives the new stack all that they had lost by that day. The proof stops at the SQL that reads the old stack or the cutting, and stores the new stack.
 
@@ -86,7 +86,7 @@ The numbers are those of the rules in NOTES.md.
 **Only tested:**
 - `bales_to_buy_if_unblocked`, `stays_blocked`, `is_tested`, the order of `to_buy`, and the names in a plan. Also which hay is spare when some is untested or wholly spoiled, and how much is kept back when a sale is trimmed.
 - That early bales are rare, and never put a herd two bales ahead.
-- Reading the records from the database, the date in Iowa, a new stack's cover, the nourishment in `GET /stacks`, and the JSON.
+- Reading the records from the database, the date in Iowa, a new stack's cover, the TDN and protein in `GET /stacks`, and the JSON.
 - Roles (8), hands who record at once, retries and crashes (7).
 
 The tests follow whole plans on paper, with separate arithmetic: 3,000 small farms, 500 that have up to 60 stacks and a year of monthly records, and one that fills every quota, through the built server.

@@ -7,6 +7,7 @@ import ./market { BoughtPounds }
 import ./nutrition { Analysis, Percent, Quality, Stage }
 import ./season { Gap, Season }
 import ./weathering { Cover, Exposure }
+import ./weights { Pounds }
 
 // The planner is given `season`. An audit goes by `needs` and `gaps`, which are made without it.
 pub data Farm {
@@ -44,7 +45,7 @@ pub fn random_farm(seed: u64) -> Farm {
         first: period * period_days,
         last: (period + 1) * period_days - 1,
         stage: Stage.all[rng.below(4)],
-        daily_lb: 100 + rng.below(1_500),
+        daily_lb: Pounds(100 + rng.below(1_500)),
         least: qualities[rng.below(4)],
       })
     }
@@ -80,7 +81,7 @@ pub fn recorded_farm(seed: u64) -> Farm {
   herd_count = 1 + rng.below(8)
   records = random_records(edit rng, herd_count, first, last)
 
-  pounds = records.needs.sum(need => need.daily_lb * (need.last - need.first + 1))
+  pounds = records.needs.sum(need => need.daily_lb.units * (need.last - need.first + 1)) / 1_000
   (stack_count, place_count) = (1 + rng.below(60), 1 + rng.below(20))
   lb_per_stack = pounds * (50 + rng.below(250)) / 100 / stack_count
   stacks = List.filled_by(stack_count, id => {
@@ -137,7 +138,7 @@ fn random_records(edit rng: random.Rng, herd_count: Size, first: Int, last: Int)
         first: planned[0],
         last: planned[planned.size - 1],
         stage,
-        daily_lb: (head * tenths_of_lb + 9) / 10,
+        daily_lb: Pounds.units(head * tenths_of_lb * 100),
         least,
       })
     }

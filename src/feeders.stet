@@ -1,6 +1,7 @@
 // What each herd has to eat on each day, if the hands follow a list of draws. It's only for claims,
 // and shares no bookkeeping with the code that makes the draws.
 import ./hay { Need, Stack }
+import ./weights { Balance }
 import ./yard { Draw }
 
 pub spec data Feeders { stacks: List<Stack>, needs: List<Need>, draws: List<Draw> }
@@ -9,14 +10,14 @@ pub spec data Feeders { stacks: List<Stack>, needs: List<Need>, draws: List<Draw
 pub const before_any_day = -1_000_000
 
 // What a herd hasn't finished, and the stack that it came from.
-pub spec data Remains { stack: Int, pounds: Int }
+pub spec data Remains { stack: Int, pounds: Balance }
 
 // The pounds of sound dry matter that a herd goes without on one day of a need.
-pub spec fn Feeders.lacking(self, need: Need, day: Int) -> Int {
+pub spec fn Feeders.lacking(self, need: Need, day: Int) -> Balance {
   max(need.daily_lb - @carried(need, day) - pounds_in(@stacks, @given(need.herd_id, day)), 0)
 }
 
-pub spec fn Feeders.carried(self, need: Need, day: Int) -> Int {
+pub spec fn Feeders.carried(self, need: Need, day: Int) -> Balance {
   usable(@stacks, @at_dusk(need.herd_id, day - 1), need)
 }
 
@@ -48,24 +49,24 @@ pub spec fn after_meal(stacks: [Stack], kept: Remains?, need: Need, given: [Draw
 }
 
 // A herd finishes yesterday's hay, unless it has come to need better.
-pub spec fn usable(stacks: [Stack], kept: Remains?, need: Need) -> Int {
+pub spec fn usable(stacks: [Stack], kept: Remains?, need: Need) -> Balance {
   remains = kept else return 0
   is_good = 0 <= remains.stack < stacks.size and stacks[remains.stack].is_as_good_as(need.least)
   if is_good { remains.pounds } else { 0 }
 }
 
 // Whether a herd that's `given` these draws would have less than `wanted` without their last bale.
-pub spec fn are_all_needed(stacks: [Stack], given: [Draw], wanted: Int) -> Bool {
+pub spec fn are_all_needed(stacks: [Stack], given: [Draw], wanted: Balance) -> Bool {
   newest = given.last() else return true
   newest.bales > 0
     and pounds_in(stacks, given) - weight(stacks, Draw { ..newest, bales: 1 }) < wanted
 }
 
-pub spec fn pounds_in(stacks: [Stack], draws: [Draw]) -> Int {
+pub spec fn pounds_in(stacks: [Stack], draws: [Draw]) -> Balance {
   draws.sum(draw => weight(stacks, draw))
 }
 
-pub spec fn weight(stacks: [Stack], draw: Draw) -> Int {
+pub spec fn weight(stacks: [Stack], draw: Draw) -> Balance {
   if draw.stack < stacks.size {
     draw.bales * stacks[draw.stack].pounds_per_bale(draw.day)
   } else {
@@ -74,7 +75,7 @@ pub spec fn weight(stacks: [Stack], draw: Draw) -> Int {
 }
 
 // The pounds that a herd's needs call for through `day`, less those that it lacks.
-spec fn Feeders.eaten_through(self, herd_id: Int, day: Int) -> Int {
+spec fn Feeders.eaten_through(self, herd_id: Int, day: Int) -> Balance {
   decreases day - before_any_day
 
   if day <= before_any_day { return 0 }
@@ -83,7 +84,7 @@ spec fn Feeders.eaten_through(self, herd_id: Int, day: Int) -> Int {
   @eaten_through(herd_id, day - 1) + today
 }
 
-spec fn Feeders.given_through(self, herd_id: Int, day: Int) -> Int {
+spec fn Feeders.given_through(self, herd_id: Int, day: Int) -> Balance {
   @draws.sum(draw => if draw.need.herd_id == herd_id and draw.day <= day {
     weight(@stacks, draw)
   } else {

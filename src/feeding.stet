@@ -7,10 +7,11 @@ import ./hay { Bales, Need, Stack, never_overlap }
 import ./nutrition { Quality, Stage }
 import ./promises { Promises }
 import ./reserves { Reserves }
+import ./weights { Balance, Pounds, bales_for }
 import ./yard { Draw, Yard }
 
 // The dry matter that a need lacks in all, over a run of days on each of which it lacks some.
-pub data Shortage { need: Need, first: DayNumber, last: DayNumber, pounds: Size }
+pub data Shortage { need: Need, first: DayNumber, last: DayNumber, pounds: Pounds }
 
 pub spec fn Shortage.takes_in(self, need: Need, day: Int) -> Bool {
   @need == need and @first <= day <= @last
@@ -97,9 +98,9 @@ spec fn is_excused(excuses: [Shortage], need: Need, day: Int) -> Bool {
 }
 
 // For each stage from the neediest down, so that a comparison puts the neediest first.
-pub fn Schedule.pounds_short(self) -> List<Int> {
+pub fn Schedule.pounds_short(self) -> List<Balance> {
   Stage.all.reversed().map(stage => {
-    @shortages.filter(each => each.need.stage == stage).sum(each => Int(each.pounds))
+    @shortages.filter(each => each.need.stage == stage).sum(each => Balance(each.pounds))
   })
 }
 
@@ -114,7 +115,7 @@ fn Choices.new(yard: Yard, preferred: [Size]) -> Choices {
 }
 
 // What a herd had left of its last bale at the end of `day`.
-data Leftover { stack: Size, pounds: Size, day: DayNumber }
+data Leftover { stack: Size, pounds: Pounds, day: DayNumber }
 
 // `preferred` lists the stacks in the order in which to try them. On each day the herds that need
 // good feed most choose first, and each is given what it was promised before it chooses.
@@ -204,7 +205,7 @@ fn feed_herd(
   edit choices: Choices,
   need: Need,
   day: DayNumber,
-) -> Size {
+) -> Pounds {
   proved require if yard.draws.last() is some(draw) { draw.day <= day }
   claim if yard.draws.last() is some(draw) { draw.day <= day }
   claim yard.stacks == (old yard).stacks and (old yard).draws.is_prefix_of(yard.draws)
@@ -227,7 +228,7 @@ fn feed_herd(
     yard.draws[(old yard).draws.size..],
   )
 
-  var newest: Leftover? = none, lacking: Int = need.daily_lb
+  var newest: Leftover? = none, lacking: Balance = need.daily_lb
   if leftovers.get(need.herd_id) is some(leftover) and leftover.is_usable(yard, need, day) {
     lacking -= leftover.pounds
     newest = leftover
@@ -283,7 +284,7 @@ fn promised_draw(
   edit promised: Promises,
   need: Need,
   day: DayNumber,
-  lacking: Int,
+  lacking: Balance,
 ) -> Draw? {
   claim if result is some(draw) {
     draw.day == day and draw.need == need and yard.can_draw(draw)
@@ -301,7 +302,7 @@ fn promised_draw(
     if lacking <= 0 { continue }
 
     per_bale = yard.stacks[draw.stack].pounds_per_bale(day)
-    return Draw { ..draw, bales: min(lacking.ceil_div(per_bale), draw.bales) }
+    return Draw { ..draw, bales: min(bales_for(lacking, per_bale), draw.bales) }
   }
 
   none
@@ -314,7 +315,7 @@ fn free_draw(
   promised: Promises,
   need: Need,
   day: DayNumber,
-  lacking: Int,
+  lacking: Balance,
   preferred: [Size],
 ) -> Draw? {
   claim if result is some(draw) {
@@ -332,7 +333,7 @@ fn free_draw(
 
   per_bale = yard.stacks[stack].pounds_per_bale(day)
   free = yard.left[stack] - promised.bales[stack]
-  bales = held.allowed(stack, need, day, min(lacking.ceil_div(per_bale), free))
+  bales = held.allowed(stack, need, day, min(bales_for(lacking, per_bale), free))
   held.use_up(stack, need, day, bales)
   Draw { day, need, stack, bales }
 }
@@ -342,7 +343,7 @@ fn Leftover.is_usable(self, yard: Yard, need: Need, day: DayNumber) -> Bool {
   @day + 1 == day and yard.stacks[@stack].is_as_good_as(need.least)
 }
 
-fn add_shortage(edit shortages: List<Shortage>, need: Need, day: DayNumber, pounds: Size) {
+fn add_shortage(edit shortages: List<Shortage>, need: Need, day: DayNumber, pounds: Pounds) {
   claim is_added(old shortages, shortages, need, day, pounds)
 
   match shortages.find_last_where(each => each.last + 1 == day and each.need == need) {

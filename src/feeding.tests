@@ -43,7 +43,7 @@ test "weathered bales go less far" {
 test "when the hay runs out, the rest of the need is a shortage" {
   cows = need(1, 0, 4, :maintenance, poor)
   fed = in_order([stack(1, 1, 2, poor)], [cows])
-  expect fed.shortages == [Shortage { need: cows, first: 2, last: 4, pounds: 5 * 990 - 1_999 }]
+  expect fed.shortages == [Shortage { need: cows, first: 2, last: 4, pounds: 2_950.15 }]
 }
 
 fn short_on(need: Need, day: DayNumber) -> Shortage {

@@ -2,6 +2,7 @@
 import time { DayNumber }
 import ./nutrition { Analysis, Quality, Stage }
 import ./weathering { Exposure, whole_bale }
+import ./weights { Pounds }
 
 pub const max_bales = 100_000
 pub type Bales = Int where 0 <= it <= max_bales
@@ -25,7 +26,7 @@ pub data Need {
   first: DayNumber,
   last: DayNumber,
   stage: Stage,
-  daily_lb: Size,
+  daily_lb: Pounds,
   least: Quality,
 }
 
@@ -65,12 +66,12 @@ pub fn Stack.is_blocked_among(self, stacks: [Stack]) -> Bool {
 }
 
 // The sound dry matter in one bale. A plan counts on nothing from hay that hasn't been tested.
-pub fn Stack.pounds_per_bale(self, day: DayNumber) -> Size {
+pub fn Stack.pounds_per_bale(self, day: DayNumber) -> Pounds {
   claim if @analysis is some(found) {
     // It's short by under a thousandth of a pound, since a farm may have many small bales. `exact`
     // is in parts of 1,000 for the dry matter and of a whole bale for the weather.
     exact = @bale_lb * found.dry_matter_percent.units * (whole_bale - @exposure.spoiled_on(day))
-    result * 1_000 * whole_bale <= exact < (result * 1_000 + 1) * whole_bale
+    result.units * whole_bale <= exact < (result.units + 1) * whole_bale
   } else {
     result == 0
   }

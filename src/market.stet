@@ -5,6 +5,7 @@ import ./hay { Bales, Need, Stack }
 import ./nutrition { Quality }
 import ./planner
 import ./season { Season }
+import ./weights { Balance, Pounds, bales_for }
 import ./yard { Draw, Yard, bales_taken }
 
 // No bale is both fed and sold, and whatever stands in front of one that's sold is fed or sold too.
@@ -141,9 +142,9 @@ pub fn free_from(yard: Yard, stack: Size, today: DayNumber) -> DayNumber {
 
 pub type BoughtPounds = Int where 10 <= it <= 5_000
 
-pub data Purchase { herd_id: Int, least: Quality, needed_by: DayNumber, pounds: Size }
+pub data Purchase { herd_id: Int, least: Quality, needed_by: DayNumber, pounds: Pounds }
 
-pub spec fn pounds_to_buy(shortages: [Shortage], herd_id: Int, least: Quality) -> Int {
+pub spec fn pounds_to_buy(shortages: [Shortage], herd_id: Int, least: Quality) -> Balance {
   shortages.sum(each => if each.is_of(herd_id, least) { each.pounds } else { 0 })
 }
 
@@ -185,7 +186,7 @@ pub fn purchases(shortages: [Shortage]) -> List<Purchase> {
 }
 
 pub fn Purchase.bales(self, pounds_per_bale: BoughtPounds) -> Int {
-  claim @pounds <= result * pounds_per_bale < @pounds + pounds_per_bale
+  claim @pounds <= Balance(result * pounds_per_bale) < @pounds + Balance(pounds_per_bale)
 
-  @pounds.ceil_div(pounds_per_bale)
+  bales_for(@pounds, Pounds(pounds_per_bale))
 }

@@ -5,6 +5,7 @@ import ./feeding { Schedule, Shortage }
 import ./hay { Need, Stack, never_overlap }
 import ./promises { Promises }
 import ./reserves { Limit, Reserves }
+import ./weights { Balance, bales_for }
 import ./yard { Draw, Yard }
 
 // No herd goes short on a day after a herd at a lower stage has had a bale that would suit it then.
@@ -83,7 +84,7 @@ fn reserve_more(edit held: Reserves, schedule: Schedule) {
 
 // Takes the latest bales first, since they're the least likely to have opened a row for anyone.
 fn take_back(edit draws: [Draw], yard: Yard, shortage: Shortage, helps: [Bool]) {
-  var lacking: Int = shortage.pounds
+  var lacking: Balance = shortage.pounds
   for at in reverse 0..draws.size {
     if lacking <= 0 { return }
     if not (helps[draws[at].stack] and draws[at].need.stage.is_below(shortage.need.stage)) {
@@ -94,7 +95,7 @@ fn take_back(edit draws: [Draw], yard: Yard, shortage: Shortage, helps: [Bool]) 
     bales = if per_bale == 0 {
       draws[at].bales
     } else {
-      min(lacking.ceil_div(per_bale), draws[at].bales)
+      min(bales_for(lacking, per_bale), draws[at].bales)
     }
 
     draws[at].bales -= bales

@@ -9,6 +9,7 @@ import ./nutrition { Quality }
 import ./planner
 import ./season { Gap, Season }
 import ./stacks { Named }
+import ./weights { Balance }
 import ./yard { Draw, Yard, bales_taken }
 
 pub data Plan is Json {
@@ -114,7 +115,7 @@ spec fn are_the_shortages(to_buy: [ToBuy], shortages: [Shortage], bought_lb: Int
   })
     and every at, line in to_buy {
       pounds = market.pounds_to_buy(shortages, line.herd_id, line.at_least)
-      pounds <= line.bales * bought_lb < pounds + bought_lb
+      pounds <= Balance(line.bales * bought_lb) < pounds + Balance(bought_lb)
         and to_buy[..at].all(
           other => (other.herd_id, other.at_least) != (line.herd_id, line.at_least)
         )

@@ -12,6 +12,7 @@ fn Farm.plan(self) -> Plan {
   plan(named, on_farm, @season, @bought_lb)
 }
 
+// The audit weighs in thousandths of a pound.
 fn sound_pounds(stack: Stack, day: Int) -> Int {
   rate = match stack.exposure.cover {
     :shed => 15
@@ -21,7 +22,7 @@ fn sound_pounds(stack: Stack, day: Int) -> Int {
 
   found = stack.analysis else return 0
   sound = 100_000 - stack.exposure.spoiled_before - rate * (day - stack.exposure.since)
-  max(Int(stack.bale_lb) * found.dry_matter_percent.units / 1_000 * sound / 100_000, 0)
+  max(Int(stack.bale_lb) * found.dry_matter_percent.units * sound / 100_000, 0)
 }
 
 fn is_good_enough(stack: Stack, need: Need) -> Bool {
@@ -103,8 +104,8 @@ fn Farm.audit_herd(self, planned: Plan, fates: [Fate], herd_id: Int) -> Winter {
       pounds = sound_pounds(@stacks[feeding.stack_id], day)
       for _ in 0..feeding.bales {
         // No herd is given more in a day than it would need with an empty feeder.
-        expect put_out < need.daily_lb
-        if in_feeder >= need.daily_lb { early += 1 }
+        expect put_out < need.daily_lb.units
+        if in_feeder >= need.daily_lb.units { early += 1 }
         put_out += pounds
         in_feeder += pounds
       }
@@ -116,7 +117,7 @@ fn Farm.audit_herd(self, planned: Plan, fates: [Fate], herd_id: Int) -> Winter {
     if early > 0 {
       // Idle hay puts a herd less than a bale ahead, and the day's last bale adds less than
       // another.
-      expect may_have_had_idle_hay and in_feeder - need.daily_lb < 2 * heaviest
+      expect may_have_had_idle_hay and in_feeder - need.daily_lb.units < 2 * heaviest
       winter.early.push(Early { herd_id, day: days_in, bales: early })
     }
 
@@ -124,13 +125,13 @@ fn Farm.audit_herd(self, planned: Plan, fates: [Fate], herd_id: Int) -> Winter {
       may_have_had_idle_hay = given.any(each => @may_be_idle(@stacks[each.stack_id], need, day))
     }
 
-    if in_feeder < need.daily_lb {
+    if in_feeder < need.daily_lb.units {
       edit lack = winter.lacking.get_or_insert(need.least, Lack { pounds: 0, from: date })
-      lack.pounds += need.daily_lb - in_feeder
+      lack.pounds += need.daily_lb.units - in_feeder
       @audit_hunger(fates, need, day)
     }
 
-    in_feeder = max(in_feeder - need.daily_lb, 0)
+    in_feeder = max(in_feeder - need.daily_lb.units, 0)
     if given.last() is some(newest) {
       in_feeder = min(in_feeder, newest.bales * sound_pounds(@stacks[newest.stack_id], day))
     }
@@ -215,7 +216,7 @@ fn Farm.audit_purchases(self, planned: Plan, winters: [Winter]) {
   var bales_lacking = 0
   for herd_id, winter in winters {
     for least, lack in winter.lacking {
-      bales = (lack.pounds + @bought_lb - 1) / @bought_lb
+      bales = (lack.pounds + 1_000 * @bought_lb - 1) / (1_000 * @bought_lb)
       bought = planned.to_buy.filter(each => each.herd_id == herd_id and each.at_least == least)
       expect bought.map(each => (each.bales, each.needed_by)) == [(bales, lack.from)]
       bales_lacking += bales
@@ -302,7 +303,7 @@ test "farms with monthly records pass the audit, and many sell, buy or have a mo
   var sellers = 0, buyers = 0, unfinished = 0
   for seed in 0..500 {
     Audited { planned, early } = recorded_farm(u64(seed)).audit()
-    expect early.is_empty() == (seed != 17)
+    expect early.is_empty()
     if planned.bales_for_sale > 0 and not planned.feedings.is_empty() { sellers += 1 }
     if planned.bales_to_buy > 0 { buyers += 1 }
     if planned.bales_to_buy == 0 and not planned.missing_needs.is_empty() { unfinished += 1 }
@@ -333,9 +334,7 @@ test "idle hay is fed even where that has to put these bales out early" {
   expect random_farm(55_284).early_bales() == [(0, 14)]
   expect random_farm(195_627).early_bales() == [(1, 6), (1, 6), (1, 7), (1, 11)]
   expect random_farm(278_256).early_bales() == [(0, 12), (0, 14)]
-  expect recorded_farm(17).early_bales().count(each => each.0 == 0) == 9
-  expect recorded_farm(17).early_bales().filter(each => each.0 != 0).map(each => each.1)
-    == [129, 133, 155, 156, 158]
+  expect recorded_farm(7_165).early_bales() == [(1, 122), (1, 127), (1, 138), (1, 144)]
 
   // This farm opens no row, and has the same two again in its plan with nothing blocked.
   expect random_farm(1_026_134).early_bales() == [(0, 6), (0, 7), (0, 6), (0, 7)]

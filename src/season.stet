@@ -4,6 +4,7 @@ import time { Date, YearMonth }
 import ./hay { Need }
 import ./herds { MonthlyNeed }
 import ./nutrition { Quality }
+import ./weights { Pounds }
 
 pub data Gap is Json { herd_id: Int, month: YearMonth }
 
@@ -35,7 +36,7 @@ spec fn is_as_entered(need: Need, record: MonthlyNeed, first: Date, last: Date) 
     and need.first == max(first.day_number(), record.month.first_day().day_number())
     and need.last == min(last.day_number(), record.month.last_day().day_number())
     and need.stage == ration.stage
-    and need.daily_lb * 10 == ration.head * ration.daily_lb_per_head.units
+    and need.daily_lb.units == ration.head * ration.daily_lb_per_head.units * 100
     and need.least.tdn_percent == ration.min_tdn_percent
     and need.least.protein_percent == ration.min_protein_percent
 }
@@ -87,7 +88,7 @@ pub fn Season.new(first: Date, last: Date, herd_ids: [Int], entered: [MonthlyNee
         first: max(first.day_number(), month.first_day().day_number()),
         last: min(last.day_number(), month.last_day().day_number()),
         stage: ration.stage,
-        daily_lb: (ration.head * ration.daily_lb_per_head.units).ceil_div(10),
+        daily_lb: Pounds.units(ration.head * ration.daily_lb_per_head.units * 100),
         least: Quality {
           tdn_percent: ration.min_tdn_percent,
           protein_percent: ration.min_protein_percent,

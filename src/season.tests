@@ -15,12 +15,12 @@ fn entered(herd_id: Int, day: Str, head: u8) -> MonthlyNeed {
   MonthlyNeed { herd_id, month: date(day).year_month(), ration }
 }
 
-test "the first and last months count in part, and a day's pounds are rounded up" {
+test "the first and last months count in part, and a day's pounds are exact" {
   months = ["2028-03-01", "2027-11-01", "2027-12-01", "2028-01-01", "2028-02-01"]
   season =
     Season(date("2027-12-30"), date("2028-03-05"), [1], months.map(day => entered(1, day, 3)))
   expect season.needs.map(need => need.last - need.first + 1) == [2, 31, 29, 5]
-  expect season.needs.all(need => need.daily_lb == 62) and season.gaps.is_empty()
+  expect season.needs.all(need => need.daily_lb == 61.5) and season.gaps.is_empty()
 }
 
 test "a month with no head needs nothing, but one that's left out is a gap" {

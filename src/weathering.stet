@@ -3,6 +3,7 @@
 import json { Json }
 import sql { Row }
 import time { DayNumber }
+import ./weights { Pounds }
 
 // A share of a bale is counted in these parts, so 100 of them are 0.1%.
 pub const whole_bale = 100_000
@@ -54,13 +55,18 @@ pub fn Exposure.moved(self, cover: Cover, day: DayNumber) -> Exposure {
 }
 
 // Rounds down, so that a plan never counts on more than there is.
-pub fn sound_part(pounds: u16, spoiled: Share) -> Size {
+pub fn sound_part(pounds: Pounds, spoiled: Share) -> Pounds {
   claim result <= pounds
 
-  Int(pounds) * (whole_bale - spoiled) / whole_bale
+  Pounds.units(pounds.units * (whole_bale - spoiled) / whole_bale)
 }
 
-pub proof fn hay_never_improves(exposure: Exposure, earlier: DayNumber, later: DayNumber, lb: u16) {
+pub proof fn hay_never_improves(
+  exposure: Exposure,
+  earlier: DayNumber,
+  later: DayNumber,
+  lb: Pounds,
+) {
   require earlier <= later
   claim exposure.spoiled_on(earlier) <= exposure.spoiled_on(later)
   claim sound_part(lb, exposure.spoiled_on(earlier)) >= sound_part(lb, exposure.spoiled_on(later))

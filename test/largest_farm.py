@@ -63,10 +63,11 @@ def check_counts(found):
 
 
 def sound_pounds(stack, day):
+    """Weights here are in thousandths of a pound."""
     cutting = farm.cuttings[stack["cutting_id"]]
     daily_loss = {"shed": 15, "tarp": 40, "open": 100}[farm.covers[stack["place_id"]]]
     sound = 100_000 - daily_loss * (day - baled_on).days
-    return cutting["bale_lb"] * cutting["dry_matter_percent"] // 100 * sound // 100_000
+    return cutting["bale_lb"] * cutting["dry_matter_percent"] * 10 * sound // 100_000
 
 
 def is_good_enough(stack, need):
@@ -96,14 +97,14 @@ def check_purchases(found):
                 newest = feeding["bales"] * sound_pounds(stack, day)
                 in_feeder += newest
 
-            spare = in_feeder - (need["head"] * 285 + 9) // 10
+            spare = in_feeder - need["head"] * 28_500
             if spare < 0:
                 lacking[herd, need["min_tdn_percent"], need["min_protein_percent"]] -= spare
             in_feeder = max(min(spare, newest), 0)
 
     bought = {(line["herd_id"], line["at_least"]["tdn_percent"], line["at_least"]["protein_percent"]):
               line["bales"] for line in found["to_buy"]}
-    assert bought == {key: (pounds + 999) // 1000 for key, pounds in lacking.items()}
+    assert bought == {key: (pounds + 999_999) // 1_000_000 for key, pounds in lacking.items()}
     assert found["bales_to_buy"] == sum(bought.values())
 
 

@@ -69,7 +69,7 @@ spec fn is_meal(
   need: Need,
   day: Int,
   given: [Draw],
-  lacking: Int,
+  lacking: Balance,
 ) -> Bool {
   kept = noted(before, need.herd_id, day - 1)
   given.all(draw => draw.need == need and draw.day == day)
@@ -105,7 +105,7 @@ spec fn is_added(
   after: [Shortage],
   need: Need,
   day: DayNumber,
-  pounds: Size,
+  pounds: Pounds,
 ) -> Bool {
   after == before + [Shortage { need, first: day, last: day, pounds }] or any at, was in before {
     was.need == need
@@ -239,7 +239,7 @@ proof fn takes_turn(
   day: DayNumber,
   order: [Need],
   at: Int,
-  lacking: Size,
+  lacking: Pounds,
 ) {
   require never_overlap(before.needs) and is_permutation(order, before.needs)
   require 0 <= at < order.size and order[at].first <= day <= order[at].last
@@ -296,7 +296,7 @@ proof fn keeps_leftovers(
   day: Int,
   earlier: [Need],
   done: [Need],
-  lacking: Int,
+  lacking: Balance,
 ) {
   require adds_draws(before, after, need, day)
     and is_turn_of(before.needs, need, day, earlier, done)
@@ -346,7 +346,7 @@ proof fn keeps_pounds(
   day: DayNumber,
   earlier: [Need],
   done: [Need],
-  lacking: Size,
+  lacking: Pounds,
 ) {
   require adds_draws(before, after, need, day)
     and is_turn_of(before.needs, need, day, earlier, done)
@@ -373,7 +373,7 @@ proof fn keeps_days(
   day: DayNumber,
   earlier: [Need],
   done: [Need],
-  lacking: Size,
+  lacking: Pounds,
 ) {
   require adds_draws(before, after, need, day)
     and is_turn_of(before.needs, need, day, earlier, done)
