@@ -129,3 +129,15 @@ test "the bales to buy if unblocked leave no hay idle either" {
   rations = [ration(30, :nursing, high), ration(60, :maintenance, low), ration(30, :growing, high)]
   expect plan_january(in_store, rations).bales_to_buy_if_unblocked == 25
 }
+
+// The heifers can only eat the alfalfa, and the steers only the oat hay. The cows can eat either.
+test "heifers near calving don't lose their hay to cows that could have had other hay" {
+  alfalfa = Quality { tdn_percent: 58, protein_percent: 18 }
+  oat_hay = Quality { tdn_percent: 63, protein_percent: 10 }
+  cows = ration(30, :near_calving, Quality { tdn_percent: 55, protein_percent: 9 })
+  heifers = ration(30, :near_calving, Quality { tdn_percent: 57, protein_percent: 11 })
+  steers = ration(10, :growing, Quality { tdn_percent: 62, protein_percent: 9 })
+  planned = plan_january([stack(1, 20, alfalfa), stack(2, 40, oat_hay)], [cows, heifers, steers])
+  expect planned.bought() == [] and planned.unused() == [0, 0]
+  expect planned.bales_for_sale >= 14
+}
