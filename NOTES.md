@@ -26,7 +26,7 @@
 - Cows are near calving in the months that the adviser marks so. No calving dates are kept.
 - A plan runs from today through the day before the late grass, which is at most 366 days. It takes the feeders to be empty this morning, and every herd to live on grass afterward, even if it's calving.
 - A herd finishes an opened bale over the next days, unless it comes to need better hay. Herds don't share a bale, and one doesn't weather once it's opened.
-- Hay that suits the fewest needs is fed first, then what's spoiling fastest, and then the poorest. If that leaves a herd short, the plan also tries feeding first the rows that block better hay.
+- Hay that suits the fewest needs is fed first, then what's spoiling fastest, and then the poorest. If that leaves a herd short, the plan also tries feeding first the rows that block better hay, and sharing out each quality of hay so that a herd which could eat several leaves the scarce one to a herd which can't.
 - When hay is short, it goes to herds near calving, then nursing, then growing, and then those on maintenance. Hay that was held for a needier herd, and that it won't eat, goes to the herds that are short in the same order.
 - Nothing is for sale while any herd goes short, not even hay that's too poor for that herd.
 - A plan never moves bales. Reserved hay in a front row blocks the rows behind it, even if another herd has to have hay bought for it.

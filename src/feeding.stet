@@ -325,17 +325,39 @@ fn free_draw(
   claim if result is some(draw) { are_all_needed(yard.stacks, [draw], lacking) }
 
   if lacking <= 0 { return none }
-  stack = try preferred.first_where(each => {
-    yard.can_feed(each, need, day)
-      and yard.left[each] > promised.bales[each]
-      and held.allowed(each, need, day, wanted: 1) == 1
-  })
+  lots = held.shares.left_for(need)
+  own = if lots.is_empty() {
+    none
+  } else {
+    preferred.first_where(each => {
+      lots.any(lot => lot.takes_in(yard.stacks[each]))
+        and is_free(yard, held, promised, each, need, day)
+    })
+  }
 
+  stack =
+    try (own else preferred.first_where(each => is_free(yard, held, promised, each, need, day)))
   per_bale = yard.stacks[stack].pounds_per_bale(day)
-  free = yard.left[stack] - promised.bales[stack]
-  bales = held.allowed(stack, need, day, min(bales_for(lacking, per_bale), free))
+  wanted = bales_for(held.shares.allowed(yard.stacks[stack], need, lacking), per_bale)
+  bales = held.allowed(stack, need, day, min(wanted, yard.left[stack] - promised.bales[stack]))
   held.use_up(stack, need, day, bales)
+  held.shares.use_up(yard.stacks[stack], need, per_bale * bales)
   Draw { day, need, stack, bales }
+}
+
+// Whether a herd can be fed from a stack, and it has a bale that isn't meant for another.
+fn is_free(
+  yard: Yard,
+  held: Reserves,
+  promised: Promises,
+  stack: Size,
+  need: Need,
+  day: DayNumber,
+) -> Bool {
+  yard.can_feed(stack, need, day)
+    and yard.left[stack] > promised.bales[stack]
+    and held.allowed(stack, need, day, wanted: 1) == 1
+    and held.shares.has_room(yard.stacks[stack], need)
 }
 
 // A herd finishes its bale the next day, unless it has come to need better hay.

@@ -96,9 +96,11 @@ pub fn feed_out_as_needed(start: Yard, needs: [Need], first: Rationed) -> Schedu
 
 fn release_idle(rationed: Rationed) -> Reserves {
   var held = copy rationed.held
-  for stack, idle in find_idle(rationed.schedule) {
+  for at, idle in find_idle(rationed.schedule) {
     shortage = idle else continue
-    held.release(stack, shortage.need, shortage.last, rationed.schedule.yard.left[stack])
+    (stack, bales) = (rationed.schedule.yard.stacks[at], rationed.schedule.yard.left[at])
+    held.release(at, shortage.need, shortage.last, bales)
+    held.shares.add_room(stack, shortage.need, stack.pounds_per_bale(shortage.first) * bales)
   }
 
   held

@@ -4,8 +4,12 @@ import time { DayNumber }
 import ./feeding { Schedule, feeders_of, goes_short }
 import ./hay { Need, Stack, never_overlap }
 import ./idle_hay
+import ./nutrition { Quality }
 import ./rationing { Rationed }
 import ./reserves { Reserves }
+import ./shares { Lot, Shares }
+import ./trading
+import ./weights { Pounds }
 import ./yard { Yard, bales_taken }
 
 // The same rules as `is_fair` and `leaves_none`, for a herd that's hungry on a day, whatever the
@@ -38,7 +42,45 @@ pub fn best_schedule(stacks: [Stack], needs: [Need]) -> Schedule {
   }
 
   start = Yard(stacks)
-  idle_hay.feed_out(start, needs, ration_in_best_order(start, needs))
+  rationed = ration_in_best_order(start, needs)
+  plain = idle_hay.feed_out(start, needs, rationed)
+  if plain.shortages.is_empty() { return plain }
+
+  held = Reserves(stacks.size, share_by_quality(plain, rationed.preferred))
+  by_shares = rationing.ration(start, needs, rationed.preferred, held)
+  shared = idle_hay.feed_out_as_needed(start, needs, by_shares) else return plain
+  if is_worth_more(shared, plain) { shared } else { plain }
+}
+
+// Shares take no account of rows, so they can cost the other herds far more than a needier one
+// gains. More may only be lacking in all if the herds near calving lack that much less.
+fn is_worth_more(shared: Schedule, plain: Schedule) -> Bool {
+  (after, before) = (shared.pounds_short(), plain.pounds_short())
+  after < before and after.sum() - before.sum() <= before[0] - after[0]
+}
+
+// Shares out the hay that a schedule could reach, as it weighed when it was fed or at the end.
+fn share_by_quality(schedule: Schedule, preferred: [Size]) -> Shares {
+  yard = schedule.yard
+  last = schedule.needs.map(need => need.last).max() else return Shares()
+  var pounds: List<Pounds> =
+    List.filled_by(yard.stacks.size, at => yard.stacks[at].pounds_per_bale(last) * yard.left[at])
+  for draw in yard.draws {
+    pounds[draw.stack] += yard.stacks[draw.stack].pounds_per_bale(draw.day) * draw.bales
+  }
+
+  var lots = Map<Quality, Pounds>()
+  for at in preferred {
+    quality = yard.stacks[at].analysis?.quality else continue
+    if not yard.is_blocked(at) { lots.get_or_insert(quality, 0) += pounds[at] }
+  }
+
+  heaviest_bale = yard.stacks.map(stack => Pounds(stack.bale_lb)).max() else 0
+  trading.share_out(
+    lots.map((quality, lb) => Lot { quality, pounds: lb }),
+    schedule.needs,
+    heaviest_bale,
+  )
 }
 
 pub fn ration_in_best_order(start: Yard, needs: [Need]) -> Rationed {

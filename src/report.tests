@@ -334,7 +334,7 @@ test "idle hay is fed even where that has to put these bales out early" {
   expect random_farm(55_284).early_bales() == [(0, 14)]
   expect random_farm(195_627).early_bales() == [(1, 6), (1, 6), (1, 7), (1, 11)]
   expect random_farm(278_256).early_bales() == [(0, 12), (0, 14)]
-  expect recorded_farm(7_165).early_bales() == [(1, 122), (1, 127), (1, 138), (1, 144)]
+  expect recorded_farm(12_408).early_bales() == [(5, 8), (5, 11)]
 
   // This farm opens no row, and has the same two again in its plan with nothing blocked.
   expect random_farm(1_026_134).early_bales() == [(0, 6), (0, 7), (0, 6), (0, 7)]

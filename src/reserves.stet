@@ -1,7 +1,9 @@
-// Hay that's held for needier animals, as limits on what the others may take from each stack.
+// Hay that's held for needier animals, as limits on what the others may take from each stack, and
+// as shares of each quality.
 import time { DayNumber }
 import ./hay { Bales, Need }
 import ./nutrition { Stage }
+import ./shares { Shares }
 
 // Herds at a stage below `held_for` may take only `bales` between them, up to the end of `through`.
 pub data Limit { held_for: Stage, through: DayNumber, bales: Int }
@@ -14,10 +16,10 @@ fn Limit.is_as_tight_as(self, other: Limit) -> Bool {
   not @held_for.is_below(other.held_for) and @through >= other.through and @bales <= other.bales
 }
 
-pub type Reserves { limits: List<List<Limit>> }
+pub type Reserves { limits: List<List<Limit>>, pub shares: Shares }
 
-pub fn Reserves.new(stack_count: Size) -> Reserves {
-  Reserves { limits: List.filled(stack_count, List<Limit>()) }
+pub fn Reserves.new(stack_count: Size, take shares: Shares = Shares()) -> Reserves {
+  Reserves { limits: List.filled(stack_count, List<Limit>()), shares }
 }
 
 pub fn Reserves.add(edit self, stack: Size, limit: Limit) {
