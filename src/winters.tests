@@ -141,3 +141,20 @@ test "heifers near calving don't lose their hay to cows that could have had othe
   expect planned.bought() == [] and planned.unused() == [0, 0]
   expect planned.bales_for_sale >= 14
 }
+
+// Whatever alfalfa is taken back from the dry cows for the heifer, the calving cows eat first. So
+// rationing that takes back only what she lacks has to run the year again for each small bale.
+test "one hungry heifer doesn't keep a farm of small bales waiting for its plan" {
+  alfalfa = Quality { tdn_percent: 58, protein_percent: 18 }
+  oat_hay = Quality { tdn_percent: 63, protein_percent: 10 }
+  either = Quality { tdn_percent: 55, protein_percent: 9 }
+  cows = List.filled(3, ration(100, :maintenance, either))
+    + List.filled(9, ration(100, :near_calving, either))
+  heifer = List.filled(11, ration(0, :growing, high)) + [ration(1, :near_calving, high)]
+  steers = List.filled(12, ration(1, :growing, Quality { tdn_percent: 62, protein_percent: 9 }))
+
+  in_store = [Stack { ..stack(1, 100_000, alfalfa), bale_lb: 45 }, stack(2, 12_000, oat_hay)]
+  last = Date.of(2027, 12, 1) else panic("that's a date")
+  planned = plan(in_store, [heifer] + List.filled(12, cows) + List.filled(30, steers), last)
+  expect planned.bales_to_buy == 0
+}
