@@ -26,12 +26,16 @@ pub spec fn is_fair(schedule: Schedule) -> Bool {
 // A schedule, with the order and the reserves that led to it.
 pub data Rationed { schedule: Schedule, preferred: List<Size>, held: Reserves }
 
+// Each round runs all the days again, so this is what limits how long rationing takes.
+const max_rounds = 140
+
 // This ends, because each round sets a limit below what the last one took, and none is ever raised.
 pub fn ration(start: Yard, needs: [Need], preferred: [Size], take held: Reserves) -> Rationed {
   require start.draws.is_empty()
   proved require never_overlap(needs)
   claim is_fair(result.schedule) and result.schedule.is_for(start.stacks, needs)
   claim result.schedule.excuses.is_empty()
+  claim feeding.schedule.calls.size <= max_rounds
 
   loop {
     schedule = feeding.schedule(start, needs, preferred, held, Promises(start.stacks.size))
