@@ -29,7 +29,11 @@ pub data Rationed { schedule: Schedule, preferred: List<Size>, held: Reserves }
 // Each round runs all the days again, so this is what limits how long rationing takes.
 const max_rounds = 140
 
-// This ends, because each round sets a limit below what the last one took, and none is ever raised.
+// These first rounds take back only what a herd lacks, which is enough on most farms.
+const exact_rounds = 100
+
+// Another herd may eat what's taken back before the hungry one can. So each later round takes back
+// twice as much extra, and the last holds everything. idle_hay gives out what wasn't needed.
 pub fn ration(start: Yard, needs: [Need], preferred: [Size], take held: Reserves) -> Rationed {
   require start.draws.is_empty()
   proved require never_overlap(needs)
@@ -37,14 +41,36 @@ pub fn ration(start: Yard, needs: [Need], preferred: [Size], take held: Reserves
   claim result.schedule.excuses.is_empty()
   claim feeding.schedule.calls.size <= max_rounds
 
-  loop {
+  for round in 1..max_rounds {
     schedule = feeding.schedule(start, needs, preferred, held, Promises(start.stacks.size))
     if not is_anyone_deprived(schedule) {
       return Rationed { schedule, preferred: copy preferred, held }
     }
 
-    reserve_more(edit held, schedule)
+    extra = if round <= exact_rounds { 0 } else { 1 << (round - exact_rounds) }
+    reserve_more(edit held, schedule, extra)
   }
+
+  hold_everything(start, needs, preferred, held)
+}
+
+// No herd may have any hay that a needier one could eat, until that one's need is over.
+fn hold_everything(start: Yard, needs: [Need], preferred: [Size], take held: Reserves) -> Rationed {
+  require start.draws.is_empty()
+  proved require never_overlap(needs)
+  claim is_fair(result.schedule) and result.schedule.is_for(start.stacks, needs)
+  claim result.schedule.excuses.is_empty()
+
+  for need in needs {
+    for at, stack in start.stacks {
+      if not stack.is_as_good_as(need.least) { continue }
+      held.add(at, Limit { held_for: need.stage, through: need.last, bales: 0 })
+    }
+  }
+
+  schedule = feeding.schedule(start, needs, preferred, held, Promises(start.stacks.size))
+  if is_anyone_deprived(schedule) { panic("no herd has had hay that a needier one could eat") }
+  Rationed { schedule, preferred: copy preferred, held }
 }
 
 pub fn is_anyone_deprived(schedule: Schedule) -> Bool {
@@ -66,7 +92,7 @@ pub fn would_help(stack: Stack, shortage: Shortage) -> Bool {
   stack.suits(shortage.need, shortage.first)
 }
 
-fn reserve_more(edit held: Reserves, schedule: Schedule) {
+fn reserve_more(edit held: Reserves, schedule: Schedule, extra: Size) {
   yard = schedule.yard
   var draws = yard.draws
   for shortage in schedule.shortages.sorted_by(each => -Int(each.need.stage)) {
@@ -74,7 +100,7 @@ fn reserve_more(edit held: Reserves, schedule: Schedule) {
 
     helps = yard.stacks.map(stack => would_help(stack, shortage))
     in_time = draws.partition_point(draw => draw.day <= shortage.last)
-    take_back(edit draws[..in_time], yard, shortage, helps)
+    take_back(edit draws[..in_time], yard, shortage, helps, extra)
 
     // Every stack that would help is limited, and not only those that gave bales back. Otherwise
     // the other herds would move on to the next of them, and it would take a round for each.
@@ -87,23 +113,20 @@ fn reserve_more(edit held: Reserves, schedule: Schedule) {
 }
 
 // Takes the latest bales first, since they're the least likely to have opened a row for anyone.
-fn take_back(edit draws: [Draw], yard: Yard, shortage: Shortage, helps: [Bool]) {
-  var lacking: Balance = shortage.pounds
+fn take_back(edit draws: [Draw], yard: Yard, shortage: Shortage, helps: [Bool], extra: Size) {
+  var lacking: Balance = shortage.pounds, more = extra
   for at in reverse 0..draws.size {
-    if lacking <= 0 { return }
+    if lacking <= 0 and more == 0 { return }
     if not (helps[draws[at].stack] and draws[at].need.stage.is_below(shortage.need.stage)) {
       continue
     }
 
     per_bale = yard.stacks[draws[at].stack].pounds_per_bale(shortage.last)
-    bales = if per_bale == 0 {
-      draws[at].bales
-    } else {
-      min(bales_for(lacking, per_bale), draws[at].bales)
-    }
-
+    wanted = if per_bale == 0 { draws[at].bales } else { bales_for(max(lacking, 0), per_bale) }
+    bales = min(wanted + more, draws[at].bales)
     draws[at].bales -= bales
     lacking -= bales * per_bale
+    more -= max(bales - wanted, 0)
   }
 }
 

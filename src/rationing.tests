@@ -1,3 +1,5 @@
+import ./farms { random_farm, recorded_farm }
+import ./idle_hay
 import ./samples { fair, good, need, poor, stack }
 import ./weathering { Exposure }
 
@@ -54,4 +56,22 @@ test "hay is held for cows near calving even if it won't last as long as their s
   old_hay = Stack { ..stack(1, 1, 15, good), exposure }
   fed = in_order([old_hay], [dry_cows, Need { ..calving, last: 259 }])
   expect fed.bales_for(1) == 0 and fed.bales_for(3) == 15
+}
+
+// Few farms get as far as this round, so these go straight to it. `feed_out` checks its own rules.
+test "hay can always be rationed by holding everything, and the idle hay then given out" (
+  seed: u64,
+) {
+  farm = if each(true, false) { random_farm(seed) } else { recorded_farm(seed) }
+  (start, needs) = (Yard(farm.stacks), farm.season.needs)
+  preferred = List.filled_by(farm.stacks.size, at => Size(at))
+  rationed = hold_everything(start, needs, preferred, Reserves(farm.stacks.size))
+  expect idle_hay.feed_out(start, needs, rationed) succeeds
+}
+
+test "when everything was held, dry cows still get what the cows near calving won't eat" {
+  (start, needs) = (Yard([stack(1, 1, 15, good)]), [dry_cows, calving])
+  rationed = hold_everything(start, needs, [0], Reserves(1))
+  fed = idle_hay.feed_out(start, needs, rationed)
+  expect (rationed.schedule.bales_for(1), fed.bales_for(1), fed.bales_for(3)) == (0, 5, 10)
 }
