@@ -3,6 +3,7 @@
 import time { DayNumber }
 import ./feeding { Schedule, Shortage }
 import ./hay { Need, Stack, never_overlap }
+import ./nutrition { Stage }
 import ./promises { Promises }
 import ./reserves { Limit, Reserves }
 import ./weights { Balance, bales_for }
@@ -94,20 +95,29 @@ pub fn would_help(stack: Stack, shortage: Shortage) -> Bool {
 
 fn reserve_more(edit held: Reserves, schedule: Schedule, extra: Size) {
   yard = schedule.yard
-  var draws = yard.draws
-  for shortage in schedule.shortages.sorted_by(each => -Int(each.need.stage)) {
-    if shortage.need.stage is :maintenance { break }  // No herd is less needy.
+  var first_fed = List.filled(yard.stacks.size, Int.max_value())
+  for draw in reverse yard.draws { first_fed[draw.stack] = draw.day }
 
-    helps = yard.stacks.map(stack => would_help(stack, shortage))
-    in_time = draws.partition_point(draw => draw.day <= shortage.last)
-    take_back(edit draws[..in_time], yard, shortage, helps, extra)
+  // The draws of less needy herds. No herd is less needy than those on maintenance.
+  var to_others = yard.draws
+  for stage in Stage.all[1..].reversed() {
+    to_others.retain(draw => draw.need.stage.is_below(stage) and draw.bales > 0)
+    for shortage in schedule.shortages {
+      if shortage.need.stage != stage { continue }
+      helps = List.filled_by(yard.stacks.size, at => {
+        first_fed[at] <= shortage.last and would_help(yard.stacks[at], shortage)
+      })
 
-    // Every stack that would help is limited, and not only those that gave bales back. Otherwise
-    // the other herds would move on to the next of them, and it would take a round for each.
-    for stack, left in left_to_others(draws[..in_time], yard, shortage) {
-      if not helps[stack] { continue }
-      bales = left else continue
-      held.add(stack, Limit { held_for: shortage.need.stage, through: shortage.last, bales })
+      in_time = to_others.partition_point(draw => draw.day <= shortage.last)
+      take_back(edit to_others[..in_time], yard, shortage, helps, extra)
+
+      // Every stack that has been opened and would help is limited, and not only those that gave
+      // bales back. Otherwise the other herds would move on to the next, at a round for each.
+      for stack, bales in bales_by_stack(to_others[..in_time], yard) {
+        if helps[stack] {
+          held.add(stack, Limit { held_for: stage, through: shortage.last, bales })
+        }
+      }
     }
   }
 }
@@ -117,9 +127,7 @@ fn take_back(edit draws: [Draw], yard: Yard, shortage: Shortage, helps: [Bool], 
   var lacking: Balance = shortage.pounds, more = extra
   for at in reverse 0..draws.size {
     if lacking <= 0 and more == 0 { return }
-    if not (helps[draws[at].stack] and draws[at].need.stage.is_below(shortage.need.stage)) {
-      continue
-    }
+    if not helps[draws[at].stack] { continue }
 
     per_bale = yard.stacks[draws[at].stack].pounds_per_bale(shortage.last)
     wanted = if per_bale == 0 { draws[at].bales } else { bales_for(max(lacking, 0), per_bale) }
@@ -130,13 +138,8 @@ fn take_back(edit draws: [Draw], yard: Yard, shortage: Shortage, helps: [Bool], 
   }
 }
 
-// For each stack that's drawn from, the bales that less needy herds still get.
-fn left_to_others(draws: [Draw], yard: Yard, shortage: Shortage) -> List<Int?> {
-  var bales: List<Int?> = List.filled(yard.stacks.size, none)
-  for draw in draws {
-    is_less_needy = draw.need.stage.is_below(shortage.need.stage)
-    bales[draw.stack] = (bales[draw.stack] else 0) + if is_less_needy { draw.bales } else { 0 }
-  }
-
+fn bales_by_stack(draws: [Draw], yard: Yard) -> List<Int> {
+  var bales: List<Int> = List.filled(yard.stacks.size, 0)
+  for draw in draws { bales[draw.stack] += draw.bales }
   bales
 }

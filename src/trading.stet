@@ -6,7 +6,12 @@ import ./shares { Lot, Shares }
 import ./weights { Pounds }
 
 // `taken` has, for each lot, the pounds of it that each need has. Both are known by position.
-data Trading { needs: List<Need>, spare: List<Lot>, taken: List<Map<Size, Pounds>> }
+data Trading {
+  needs: List<Need>,
+  spare: List<Lot>,
+  taken: List<Map<Size, Pounds>>,
+  is_dead_end: List<Bool>,  // A lot that leads to no spare hay never will, since none comes back.
+}
 
 // A need takes from one lot, and gives up as much of another to the next need in a chain.
 data Trade { need: Size, takes: Size, gives_up: Size? }
@@ -19,6 +24,7 @@ pub fn share_out(lots: [Lot], needs: [Need], margin: Pounds) -> Shares {
     needs: neediest_first,
     spare: copy lots,
     taken: List.filled(lots.size, Map<Size, Pounds>()),
+    is_dead_end: List.filled(lots.size, false),
   }
 
   for at, need in neediest_first {
@@ -41,14 +47,15 @@ fn Trading.give(edit self, need: Size, wanted: Pounds) {
 }
 
 // It begins with a trade that takes spare hay, and ends with one that gives `needy` more.
-fn Trading.shortest_chain(self, needy: Size) -> List<Trade>? {
+fn Trading.shortest_chain(edit self, needy: Size) -> List<Trade>? {
   var takers: List<Trade?> = List.filled(@spare.size, none)
   var is_queued = List.filled(@needs.size, false), queue = Deque<(Size, Size?)>()
   is_queued[needy] = true
   queue.push_back((needy, none))
   while queue.pop_front() is some((need, gives_up)) {
     for lot, spare in @spare {
-      if takers[lot] is not none or not spare.quality.meets(@needs[need].least) { continue }
+      if @is_dead_end[lot] or takers[lot] is not none { continue }
+      if not spare.quality.meets(@needs[need].least) { continue }
       takers[lot] = Trade { need, takes: lot, gives_up }
       if spare.pounds > 0 { return chain_from(lot, takers) }
 
@@ -56,6 +63,10 @@ fn Trading.shortest_chain(self, needy: Size) -> List<Trade>? {
         if not replace(edit is_queued[holder], true) { queue.push_back((holder, lot)) }
       }
     }
+  }
+
+  for lot, taker in takers {
+    if taker is not none { @is_dead_end[lot] = true }
   }
 
   none
