@@ -31,6 +31,9 @@ pub fn best_schedule(stacks: [Stack], needs: [Need]) -> Schedule {
   claim idle_hay.leaves_none(result)
   claim result.excuses.is_empty()
     or result.excuses == ration_in_best_order(Yard(stacks), needs).schedule.shortages
+
+  // Neither idle hay nor shares leave the neediest stage that they affect lacking more.
+  claim result.pounds_short() <= ration_in_best_order(Yard(stacks), needs).schedule.pounds_short()
   claim every need in needs {
     every day: DayNumber {
       if goes_short(feeders_of(result.yard, needs), need, day) {
