@@ -1,8 +1,13 @@
 # Notes
 
 ## Open questions
-- **May a bale be put out before a herd has finished the one before, if the plan finds no other way to keep rule 5?** It is, until the owner decides. The herds that get the idle hay then keep their other feedings on the same days, so that rows still open on time, and what's left of the older bale isn't counted on. No other herd gets a bale early, and none gets more in a day than an empty feeder would need. Fewer than 1 in 100 generated farms needed this, and the small ones far less often. A few of them open no row at all.
-- **Does a farm near the quotas have to get its plan within 30 seconds?** Today a rare one that's short of hay doesn't, and gets 504. Ruling that out would take a faster way to ration, or lower quotas. README.md has the measurements.
+- **May a bale be put out before a herd has finished the one before, if the plan finds no other way to keep rule 5?** It is, until the owner decides. The herds that get the idle hay then keep their other feedings on the same days, so that rows still open on time, and what's left of the older bale isn't counted on. No other herd gets a bale early, and none gets more in a day than an empty feeder would need. Fewer than 1 in 100 generated farms needed this, and the small ones far less often. A few of them open no row at all, and one put out 136 bales early.
+- **Should today's recorded feedings count toward today?** They don't: a plan takes the feeders to be empty this morning. So after the farmer sells all that's offered and a hand records today's 3 bales, the plan lists those 3 again, and says to buy 3. A second hand could feed the herd twice. The alternative is to work out each feeder from the recorded feedings.
+- **Must buying what a plan asks for make the next plan ask for nothing?** It doesn't always. The next plan starts afresh, and may feed the new hay first, while the farm's own spoils or stays in front of a row. Of 6,900 generated short farms that bought hay of just the quality named, 17% were told to buy over 3 bales more, and 1% over 50. The alternative is to keep bought hay for the herd that it was bought for.
+- **Should bales to buy be rounded up for each spell of need?** They're rounded once for each herd and quality. A herd that goes from that quality to better hay or to none, and then back, loses its opened bale, and can be a bale short each time. Two bulls that need hay in January and to March 23 are told to buy 3 bales, and need 4.
+- **May spare hay be offered if the next plan wouldn't find its way without it?** It isn't, and shows as `unused`. On 17 of 3,100 generated farms with enough hay that was over half of the spare, and on one it was all 419 bales. The alternative is to offer it, and store the feeding order that makes it spare.
+- **How long must a record that's sent twice count once?** An `idempotency-key` lasts a day, so a phone that sends a feeding again the next evening records it twice. The alternative is to keep the key with the entry.
+- **Should revoking the first farmer's token be refused?** `DELETE /accounts/1/token` answers 204, and FARMER_TOKEN still works, which could mislead a farmer whose token has leaked. The alternative is a 409 that says to change the setting.
 
 ## Rules that must always hold
 1. Hay that my cows near calving need is never declared for sale, and they never go short because another herd got it.
@@ -13,6 +18,7 @@
 6. Moving a bale under cover slows its losses, and never gives back what it has lost.
 7. The count of each stack agrees with what was recorded, even when two hands record at once or one sends a record twice.
 8. Only the adviser and I enter tests and needs, only the hands and I record bales, and only I record a sale.
+9. A farm that fills every quota gets its plan in seconds.
 
 ## Other rules
 - "Today" is the date in Iowa. Nothing can be recorded for a later day, or from before its hay was baled or its stack was made.
@@ -26,7 +32,7 @@
 - Cows are near calving in the months that the adviser marks so. No calving dates are kept.
 - A plan runs from today through the day before the late grass, which is at most 366 days. It takes the feeders to be empty this morning, and every herd to live on grass afterward, even if it's calving.
 - A herd finishes an opened bale over the next days, unless it comes to need better hay. Herds don't share a bale, and one doesn't weather once it's opened.
-- Hay that suits the fewest needs is fed first, then what's spoiling fastest, and then the poorest. If that leaves a herd short, the plan also tries feeding first the rows that block better hay, and sharing out each quality of hay so that a herd which could eat several leaves the scarce one to a herd which can't.
+- Hay that suits the fewest needs is fed first, then what's spoiling fastest, and then the poorest. If that leaves a herd short, the plan also tries feeding first the rows that block better hay, and sharing out each quality of hay so that a herd which could eat several leaves the scarce one to a herd which can't. Shares are only used if they help the neediest stage that they affect, and add no more to the hay that's lacking than they save the herds near calving.
 - When hay is short, it goes to herds near calving, then nursing, then growing, and then those on maintenance. Hay that was held for a needier herd, and that it won't eat, goes to the herds that are short in the same order.
 - Nothing is for sale while any herd goes short, not even hay that's too poor for that herd.
 - A plan never moves bales. Reserved hay in a front row blocks the rows behind it, even if another herd has to have hay bought for it.

@@ -34,7 +34,7 @@ api GET "/plan?grass_on=$(date -d '+30 days' +%F)&days_late=30"    # there's hay
 ```
 
 ## Routes
-Every call but `GET /healthz` takes a bearer token. The farmer may do everything, and anyone who's signed in may read all but the accounts. A write that's sent again with the same `idempotency-key` header counts once. Lists other than `/stacks` come in pages, by `limit` and `after`.
+Every call but `GET /healthz` takes a bearer token. The farmer may do everything, and anyone who's signed in may read all but the accounts. A write that's sent again within a day, with the same `idempotency-key` header, counts once. Lists other than `/stacks` come in pages, by `limit` and `after`.
 
 | Route | Who writes | Body or query |
 |-|-|-|
@@ -76,7 +76,7 @@ The numbers are those of the rules in NOTES.md.
 - When bales are stacked or moved, the handler gives the new stack all that they had lost by that day. The proof stops at the SQL that reads the old stack or the cutting, and stores the new stack.
 
 **Checked on every call:**
-- No herd is hungry after a herd at a less needy stage has had hay that would suit it (1). The plan reserves more and starts again until that holds. That this always ends is only tested.
+- No herd is hungry after a herd at a less needy stage has had hay that would suit it (1). The plan reserves more and starts again until that holds.
 - A herd is hungry on a day only if every stack that suits it, and that nothing blocks that morning, is fed out by the end of the plan (5). The same goes for the plan behind `bales_to_buy_if_unblocked`. The plan hands out what's left until that holds, and never so that the neediest stage it affects lacks more than before. That it always gets there is only tested.
 - Those two checks read a list of shortages, which is proved to have every hungry day and no other.
 - If all that's offered were sold today, today's plan would have nothing to buy. If no herd is hungry and no month is missing, all the spare hay is offered, unless selling it would break that.
@@ -85,20 +85,21 @@ The numbers are those of the rules in NOTES.md.
 
 **Only tested:**
 - `bales_to_buy_if_unblocked`, `stays_blocked`, `is_tested`, the order of `to_buy`, and the names in a plan. Also which hay is spare when some is untested or wholly spoiled, and how much is kept back when a sale is trimmed.
+- That a herd doesn't lose its hay to one that's as needy, or by way of a third (1). On farms with no rows, weather or part-eaten bales, each stage is tested to lack the least that it could. With those, it may lack more.
 - That early bales are rare, and never put a herd two bales ahead.
 - Reading the records from the database, the date in Iowa, a new stack's cover, the TDN and protein in `GET /stacks`, and the JSON.
 - Roles (8), hands who record at once, retries and crashes (7).
 
 The tests follow whole plans on paper, with separate arithmetic: 3,000 small farms, 500 that have up to 60 stacks and a year of monthly records, and one that fills every quota, through the built server.
 
-The feeding order comes from rules of thumb, so `bales_to_buy` is enough, but isn't always the least possible.
+The feeding order comes from rules of thumb, so `bales_to_buy` isn't always the least possible, and the next plan may ask for more once that's bought. NOTES.md's open questions say when.
 
 ## How long a plan takes
-Nothing limits the rounds of rationing, so there's no time that every plan is known to meet. A request that takes over 30 seconds gets 504 and no plan. These are measurements on one machine:
+Rationing is proved to run the days at most 140 times (9). But a plan may ration many times, to give out idle hay or to trim a sale, so its whole time is only measured. A request that takes over 30 seconds gets 504 and no plan. These are from one machine:
 
 | Farms | Build | Median | Slowest |
 |-|-|-|-|
-| 150 that fill every quota, planned for a year (`slow/plan_times.py --release`) | release | 1.2 s | 6.3 s |
-| The same (`slow/plan_times.py`) | `stet run` | 4.9 s | 26 s |
+| 150 that fill every quota, planned for a year (`slow/plan_times.py --release`) | release | 1.7 s | 5.3 s |
+| The same (`slow/plan_times.py`) | `stet run` | 5.5 s | 27.5 s |
 
-A search of about 2,000 more varied farms of that size, on optimized code, found 7 that took over 10 seconds, and one of those got 504. All were short of hay. Of 3,000 farms with 30 stacks, 6 herds and 200 days, the slowest took 0.03 s.
+Of about 5,000 more varied farms of that size, on optimized code, the slowest took 4.5 s. Of 100,000 with up to 60 stacks, 10 herds and 200 days, it took 0.25 s.
