@@ -2,6 +2,7 @@
 // and clock. The clock starts on 2027-03-01.
 import json
 import keys { FakeKeys }
+import sql
 import server/db { Schema }
 import server/scenarios { Reply, TestClient, as_user }
 import server/test_db
@@ -17,7 +18,12 @@ pub fn fake_keys() -> FakeKeys {
 
 pub fn with_server(scene: fn()) { test_db.run(server.main, database.Migrations.steps, scene) }
 
-fn with_token(name: Str, token: Str) -> TestClient {
+// The database starts with what `inserts` wrote.
+pub fn with_old_data(inserts: [Sql], scene: fn()) {
+  test_db.run(server.main, database.Migrations.steps, inserts: inserts, scene)
+}
+
+pub fn with_token(name: Str, token: Str) -> TestClient {
   as_user(name).with_header("authorization", "Bearer {token}")
 }
 
