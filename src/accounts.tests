@@ -1,5 +1,5 @@
 import keys
-import server/scenarios { anonymous }
+import server/scenarios { TestClient, anonymous }
 import ./scene { farmer, hire, with_server, with_token }
 
 with scenarios
@@ -49,5 +49,44 @@ test "a token that was once issued for the first farmer doesn't sign in" {
   scene.with_old_data([old_tokens], () => {
     expect with_token("ann", "the-second-old-token").get("/accounts").status() == 200
     expect with_token("thief", "the-first-old-token").get("/accounts").status() == 401
+  })
+}
+
+// Account 1 is the first farmer's, and 2 and 3 are other farmers'.
+type AnyAccount = Int where 1 <= it <= 3
+type TokenChange = issue(AnyAccount) | revoke(AnyAccount)
+
+// Whoever holds a token for an account, and whether the replies so far say that it works.
+data Holder { account: Int, client: TestClient, should_get_in: Bool = true }
+
+test "a token works until a reply says that it was replaced or revoked, and never after" (
+  changes: [TokenChange; 4],
+) {
+  with_server(() => {
+    var holders: List<Holder> = [
+      Holder { account: 1, client: farmer() },
+      Holder { account: 2, client: hire("ann", "farmer") },
+      Holder { account: 3, client: hire("bo", "farmer") },
+    ]
+
+    for change in changes {
+      (account, reply) = match change {
+        :issue(id) => (id, farmer().post("/accounts/{id}/token", ""))
+        :revoke(id) => (id, farmer().delete("/accounts/{id}/token"))
+      }
+
+      for edit holder in holders {
+        if holder.account == account and reply.status() < 300 { holder.should_get_in = false }
+      }
+
+      if reply.status() == 201 {
+        holders.push(Holder { account, client: with_token("new", reply.text_at("token")) })
+      }
+
+      for holder in holders {
+        expect holder.client.get("/accounts").status()
+          == if holder.should_get_in { 200 } else { 401 }
+      }
+    }
   })
 }
