@@ -7,7 +7,6 @@
 - **Should bales to buy be rounded up for each spell of need?** They're rounded once for each herd and quality. A herd that goes from that quality to better hay or to none, and then back, loses its opened bale, and can be a bale short each time. Two bulls that need hay in January and to March 23 are told to buy 3 bales, and need 4.
 - **May spare hay be offered if the next plan wouldn't find its way without it?** It isn't, and shows as `unused`. On 17 of 3,100 generated farms with enough hay that was over half of the spare, and on one it was all 419 bales. The alternative is to offer it, and store the feeding order that makes it spare.
 - **How long must a record that's sent twice count once?** An `idempotency-key` lasts a day, so a phone that sends a feeding again the next evening records it twice. The alternative is to keep the key with the entry.
-- **Should revoking the first farmer's token be refused?** `DELETE /accounts/1/token` answers 204, and FARMER_TOKEN still works, which could mislead a farmer whose token has leaked. The alternative is a 409 that says to change the setting.
 
 ## Rules that must always hold
 1. Hay that my cows near calving need is never declared for sale, and they never go short because another herd got it.
@@ -39,4 +38,4 @@
 - A month in which a herd needs no hay is entered with a `head` of 0.
 - Bales to buy are rounded up for each herd and quality, and aren't weathered.
 - A farm can have 50 herds, and 1,000 stacks with hay in them. A stack has at most 100,000 bales.
-- The first farmer's token is the setting FARMER_TOKEN, and is only revoked by changing that.
+- Only the setting FARMER_TOKEN signs in as account 1, the first farmer, even if a token was once issued for it. It's only revoked by changing that setting.

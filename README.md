@@ -39,7 +39,7 @@ Every call but `GET /healthz` takes a bearer token. The farmer may do everything
 | Route | Who writes | Body or query |
 |-|-|-|
 | `GET`, `POST /accounts` | farmer | `name`, `role` (`hand`, `adviser` or `farmer`) |
-| `POST`, `DELETE /accounts/:id/token` | farmer | Issues a new token, or revokes it |
+| `POST`, `DELETE /accounts/:id/token` | farmer | Issues a new token, or revokes it. Account 1 gets 409, since its token is `FARMER_TOKEN` |
 | `GET`, `POST /places` | hand | `name`, `cover` (`shed`, `tarp` or `open`) |
 | `GET`, `POST /cuttings` | hand | `name`, `baled_on`, `bale_lb` |
 | `PUT /cuttings/:id/weight` | hand | `bale_lb` |
@@ -88,7 +88,7 @@ The numbers are those of the rules in NOTES.md.
 - That a herd doesn't lose its hay to one that's as needy, or by way of a third (1). On farms with no rows, weather or part-eaten bales, each stage is tested to lack the least that it could. With those, it may lack more.
 - That early bales are rare, and never put a herd two bales ahead.
 - Reading the records from the database, the date in Iowa, a new stack's cover, the TDN and protein in `GET /stacks`, and the JSON.
-- Roles (8), hands who record at once, retries and crashes (7).
+- Roles (8), tokens, hands who record at once, retries and crashes (7).
 
 The tests follow whole plans on paper, with separate arithmetic: 3,000 small farms, 500 that have up to 60 stacks and a year of monthly records, and one that fills every quota, through the built server.
 

@@ -58,7 +58,7 @@ fn may_work_as(caller: SignedIn<Text>, role: Role) -> Bool {
 }
 
 // The first migration adds this account, which is a farmer's.
-const first_farmer_id: Str = "1"
+pub const first_farmer_id = 1
 
 data TokenOwner is Row { id: Int, role: Role }
 
@@ -69,11 +69,14 @@ pub fn sign_in(request: http.SignInRequest, farmer_token: keys.Key) -> auth.Sign
   }
 
   if proof is not none {
-    return auth.by_proof_lookup(proof, _ => :found(copy first_farmer_id, Int(Role.farmer)))
+    return auth.by_proof_lookup(proof, _ => :found("{first_farmer_id}", Int(Role.farmer)))
   }
 
   auth.by_hash(request.bearer(), hash => {
     owner = Accounts.whole().find_by_token<TokenOwner>("token_hash", hash) else return :unknown
+
+    // An older database may have a token for this account, which nobody could revoke.
+    if owner.id == first_farmer_id { return :unknown }
     :found("{owner.id}", Int(owner.role))
   })
 }

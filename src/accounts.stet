@@ -1,4 +1,5 @@
 // The farmer adds accounts, and hands out and takes back their tokens.
+import error
 import json { Json }
 import sql { Row }
 import server/auth
@@ -35,11 +36,22 @@ fn add_account(farmer: Farmer, edit tx: Tx, new: NewAccount) -> Created<Account>
 
 // The account's last token stops working.
 fn replace_token(farmer: Farmer, edit tx: Tx, id: Int) -> http.Response {
+  refuse_first_farmer(id)
   token = auth.new_token()
   tx.must_change("update {access.accounts(farmer)} set token_hash = {token.hash} where id = {id}")
   http.json_with_token(201, "token", token)
 }
 
 fn revoke_token(farmer: Farmer, edit tx: Tx, id: Int) {
+  refuse_first_farmer(id)
   tx.must_change("update {access.accounts(farmer)} set token_hash = null where id = {id}")
+}
+
+fn refuse_first_farmer(id: Int) {
+  if id == access.first_farmer_id {
+    fail error.conflict(
+      "this account's token is a setting, so change FARMER_TOKEN and restart the server",
+      code: "token_is_a_setting",
+    )
+  }
 }
