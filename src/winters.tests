@@ -158,3 +158,25 @@ test "one hungry heifer doesn't keep a farm of small bales waiting for its plan"
   planned = plan(in_store, [heifer] + List.filled(12, cows) + List.filled(30, steers), last)
   expect planned.bales_to_buy == 0
 }
+
+// There's no hay. Two bulls need 1,380 lb in what's left of January, and as much by March 23.
+fn purchases_for_bulls(february: Ration) -> List<(Int, Quality, Text)> {
+  bulls = ration(2, :maintenance, low)
+  last = Date.of(2027, 3, 23) else panic("that's a date")
+  planned = plan([], [[bulls, february, bulls]], last)
+  expect planned.bales_to_buy == planned.to_buy.sum(each => each.bales)
+  planned.to_buy.map(each => (each.bales, each.at_least, "{each.needed_by}"))
+}
+
+test "bales to buy are rounded up for each spell, since an opened bale is lost in between" {
+  expect purchases_for_bulls(ration(0, :maintenance, low)) == [(4, low, "2027-01-09")]
+
+  better = Quality { tdn_percent: 56, protein_percent: 9 }
+  expect purchases_for_bulls(ration(2, :maintenance, better))
+    == [(4, low, "2027-01-09"), (2, better, "2027-02-01")]
+}
+
+test "a spell goes on through a change of stage or of head" {
+  expect purchases_for_bulls(ration(2, :growing, low)) == [(5, low, "2027-01-09")]
+  expect purchases_for_bulls(ration(1, :maintenance, low)) == [(4, low, "2027-01-09")]
+}
