@@ -79,7 +79,8 @@ fn Farm.note_reach(self, edit fates: [Fate], left: [Int], morning: Int) {
   }
 }
 
-data Lack { pounds: Int, from: Date }
+// The bought bales that a herd has to open, and the day of the first.
+data Lack { bales: Int, from: Date }
 
 // Bales that are put out when the herd already has enough. Day 0 is the plan's first.
 data Early { herd_id: Int, day: Int, bales: Int }
@@ -89,7 +90,7 @@ data Winter { lacking: Map<Quality, Lack> = Map(), early: List<Early> = [] }
 
 fn Farm.audit_herd(self, planned: Plan, fates: [Fate], herd_id: Int) -> Winter {
   var winter = Winter {}, in_feeder = 0, last_fed: Int? = none
-  var heaviest = 0, may_have_had_idle_hay = false
+  var heaviest = 0, may_have_had_idle_hay = false, left_of_bought = 0
   by_day = planned.feedings.filter(each => each.herd_id == herd_id).group_by(each => each.day)
   for days_in, date in @season.first.through(@season.last) {
     (day, given) = (date.day_number(), by_day.get(date) else [])
@@ -98,6 +99,8 @@ fn Farm.audit_herd(self, planned: Plan, fates: [Fate], herd_id: Int) -> Winter {
       continue
     }
 
+    // A bought bale is only counted on while the herd goes on needing that very quality.
+    if @need_on(herd_id, day - 1)?.least != need.least { left_of_bought = 0 }
     if last_fed is some(id) and not is_good_enough(@stacks[id], need) { in_feeder = 0 }
     var put_out = 0, early = 0
     for feeding in given {
@@ -126,8 +129,13 @@ fn Farm.audit_herd(self, planned: Plan, fates: [Fate], herd_id: Int) -> Winter {
     }
 
     if in_feeder < need.daily_lb.units {
-      edit lack = winter.lacking.get_or_insert(need.least, Lack { pounds: 0, from: date })
-      lack.pounds += need.daily_lb.units - in_feeder
+      edit lack = winter.lacking.get_or_insert(need.least, Lack { bales: 0, from: date })
+      left_of_bought -= need.daily_lb.units - in_feeder
+      while left_of_bought < 0 {
+        lack.bales += 1
+        left_of_bought += 1_000 * @bought_lb
+      }
+
       @audit_hunger(fates, need, day)
     }
 
@@ -216,10 +224,9 @@ fn Farm.audit_purchases(self, planned: Plan, winters: [Winter]) {
   var bales_lacking = 0
   for herd_id, winter in winters {
     for least, lack in winter.lacking {
-      bales = (lack.pounds + 1_000 * @bought_lb - 1) / (1_000 * @bought_lb)
       bought = planned.to_buy.filter(each => each.herd_id == herd_id and each.at_least == least)
-      expect bought.map(each => (each.bales, each.needed_by)) == [(bales, lack.from)]
-      bales_lacking += bales
+      expect bought.map(each => (each.bales, each.needed_by)) == [(lack.bales, lack.from)]
+      bales_lacking += lack.bales
     }
   }
 

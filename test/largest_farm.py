@@ -77,7 +77,7 @@ def is_good_enough(stack, need):
 
 def check_purchases(found):
     """The plan buys just what the herds lack, going by the records that were sent to the server."""
-    given, lacking = collections.defaultdict(list), collections.Counter()
+    given, opened = collections.defaultdict(list), collections.Counter()
     for feeding in found["feedings"]:
         given[feeding["herd_id"], feeding["day"]].append(feeding)
 
@@ -85,9 +85,11 @@ def check_purchases(found):
     days = (datetime.date.fromisoformat(found["last_day"]) - first).days + 1
     assert days >= 364
     for herd in range(1, 51):
-        in_feeder, stack = 0, None
+        in_feeder, stack, quality, left_of_bought = 0, None, None, 0
         for day in (first + datetime.timedelta(days=n) for n in range(days)):
             need = farm.needs[herd, day.year, day.month]
+            if quality != (need["min_tdn_percent"], need["min_protein_percent"]):
+                quality, left_of_bought = (need["min_tdn_percent"], need["min_protein_percent"]), 0
             if stack and not is_good_enough(stack, need):
                 in_feeder = 0
             newest = in_feeder
@@ -99,12 +101,14 @@ def check_purchases(found):
 
             spare = in_feeder - need["head"] * 28_500
             if spare < 0:
-                lacking[herd, need["min_tdn_percent"], need["min_protein_percent"]] -= spare
+                bales = (-spare - left_of_bought + 999_999) // 1_000_000
+                opened[(herd, *quality)] += bales
+                left_of_bought += bales * 1_000_000 + spare
             in_feeder = max(min(spare, newest), 0)
 
     bought = {(line["herd_id"], line["at_least"]["tdn_percent"], line["at_least"]["protein_percent"]):
               line["bales"] for line in found["to_buy"]}
-    assert bought == {key: (pounds + 999_999) // 1_000_000 for key, pounds in lacking.items()}
+    assert bought == opened
     assert found["bales_to_buy"] == sum(bought.values())
 
 
