@@ -4,7 +4,6 @@
 - **May a bale be put out before a herd has finished the one before, if the plan finds no other way to keep rule 5?** It is, until the owner decides. The herds that get the idle hay then keep their other feedings on the same days, so that rows still open on time, and what's left of the older bale isn't counted on. No other herd gets a bale early, and none gets more in a day than an empty feeder would need. Fewer than 1 in 100 generated farms needed this, and the small ones far less often. A few of them open no row at all, and one put out 136 bales early.
 - **Should today's recorded feedings count toward today?** They don't: a plan takes the feeders to be empty this morning. So after the farmer sells all that's offered and a hand records today's 3 bales, the plan lists those 3 again, and says to buy 3. A second hand could feed the herd twice. The alternative is to work out each feeder from the recorded feedings.
 - **Must buying what a plan asks for make the next plan ask for nothing?** It doesn't always. The next plan starts afresh, and may feed the new hay first, while the farm's own spoils or stays in front of a row. Of 6,900 generated short farms that bought hay of just the quality named, 17% were told to buy over 3 bales more, and 1% over 50. The alternative is to keep bought hay for the herd that it was bought for.
-- **Should bales to buy be rounded up for each spell of need?** They're rounded once for each herd and quality. A herd that goes from that quality to better hay or to none, and then back, loses its opened bale, and can be a bale short each time. Two bulls that need hay in January and to March 23 are told to buy 3 bales, and need 4.
 - **May spare hay be offered if the next plan wouldn't find its way without it?** It isn't, and shows as `unused`. On 17 of 3,100 generated farms with enough hay that was over half of the spare, and on one it was all 419 bales. The alternative is to offer it, and store the feeding order that makes it spare.
 - **How long must a record that's sent twice count once?** An `idempotency-key` lasts a day, so a phone that sends a feeding again the next evening records it twice. The alternative is to keep the key with the entry.
 
@@ -18,6 +17,7 @@
 7. The count of each stack agrees with what was recorded, even when two hands record at once or one sends a record twice.
 8. Only the adviser and I enter tests and needs, only the hands and I record bales, and only I record a sale.
 9. A farm that fills every quota gets its plan in seconds.
+10. In each spell, the bales to buy cover all that the herd lacks, with less than a bale to spare.
 
 ## Other rules
 - "Today" is the date in Iowa. Nothing can be recorded for a later day, or from before its hay was baled or its stack was made.
@@ -36,6 +36,6 @@
 - Nothing is for sale while any herd goes short, not even hay that's too poor for that herd.
 - A plan never moves bales. Reserved hay in a front row blocks the rows behind it, even if another herd has to have hay bought for it.
 - A month in which a herd needs no hay is entered with a `head` of 0.
-- Bales to buy are rounded up for each herd and quality, and aren't weathered.
+- Bales to buy are rounded up for each spell, which is an unbroken run of days on which a herd needs hay of just the same quality, whatever its stage or number of head. `to_buy` has one line for each herd and quality, with the sum of its spells' bales. They aren't weathered.
 - A farm can have 50 herds, and 1,000 stacks with hay in them. A stack has at most 100,000 bales.
 - Only the setting FARMER_TOKEN signs in as account 1, the first farmer, even if a token was once issued for it. It's only revoked by changing that setting.

@@ -64,7 +64,7 @@ The numbers are those of the rules in NOTES.md.
 
 **Proved of a plan,** for any stacks and needs. The proofs start from the records once they've been read, and end at the reply's fields, before it's written as JSON. They don't show that a plan is finished.
 - It feeds whole bales that are there, in the order of their days, and never from a row with hay still in front of it. The hay is tested, and as good as the herd needs (2, 3).
-- On each day of each need, the herd has enough, or what it lacks is in `to_buy`, at the right quality and with a `needed_by` that's no later. That's just the bales that it lacks, rounded up for each herd and quality (4). src/feeders.stet defines what a herd has on a day, from the feedings alone.
+- On each day of each need, the herd has enough, or what it lacks is in `to_buy`, at the right quality and with a `needed_by` that's no later. That's just the bales that it lacks, rounded up for each spell in which it needs that quality (4, 10). src/feeders.stet defines what a herd has on a day, from the feedings alone.
 - Each month of each herd is planned as it was entered, or is in `missing_needs` because it wasn't entered. Listing a plan's months, and their first and last days, is left to the standard library, and is only tested here.
 - Nothing is for sale if any herd is hungry on any day, or a month is missing (1). No bale is both fed and sold, and whatever is in front of a bale for sale is fed or sold too.
 - Each stack's counts add up to its bales, `for_calving` is what's fed from it to herds near calving, and the three totals are the sums of their lines. `sell_from` is the day of the last feeding from a row in front, or today if there's none.

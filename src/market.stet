@@ -5,6 +5,7 @@ import ./hay { Bales, Need, Stack }
 import ./nutrition { Quality }
 import ./planner
 import ./season { Season }
+import ./spells
 import ./weights { Balance, Pounds, bales_for }
 import ./yard { Draw, Yard, bales_taken }
 
@@ -142,43 +143,62 @@ pub fn free_from(yard: Yard, stack: Size, today: DayNumber) -> DayNumber {
 
 pub type BoughtPounds = Int where 10 <= it <= 5_000
 
-pub data Purchase { herd_id: Int, least: Quality, needed_by: DayNumber, pounds: Pounds }
-
-pub spec fn pounds_to_buy(shortages: [Shortage], herd_id: Int, least: Quality) -> Balance {
-  shortages.sum(each => if each.is_of(herd_id, least) { each.pounds } else { 0 })
+// What a herd lacks in one spell, which begins on `spell_from`.
+pub data Purchase {
+  herd_id: Int,
+  least: Quality,
+  spell_from: DayNumber,
+  needed_by: DayNumber,
+  pounds: Pounds,
 }
 
-// Each shortage is bought for in time, and each purchase is just what its herd lacks of its
-// quality.
-spec fn are_for(bought: [Purchase], shortages: [Shortage]) -> Bool {
+spec fn Purchase.is_for(self, shortage: Shortage, needs: [Need]) -> Bool {
+  shortage.is_of(@herd_id, @least)
+    and @spell_from == spells.start_of(needs, shortage.need, shortage.need.first)
+}
+
+// Each shortage is bought for in time, and each purchase is all that its herd lacks in its spell.
+pub spec fn are_for(bought: [Purchase], shortages: [Shortage], needs: [Need]) -> Bool {
   shortages.all(shortage => {
-    bought.any(
-      each => shortage.is_of(each.herd_id, each.least) and each.needed_by <= shortage.first
-    )
+    bought.any(each => each.is_for(shortage, needs) and each.needed_by <= shortage.first)
   })
     and every at, each in bought {
-      each.pounds == pounds_to_buy(shortages, each.herd_id, each.least)
-        and bought[..at].all(other => (other.herd_id, other.least) != (each.herd_id, each.least))
+      each.pounds == shortages.sum(shortage => if each.is_for(shortage, needs) {
+        shortage.pounds
+      } else {
+        0
+      }) and bought[..at].all(other => not other.is_in(each.herd_id, each.least, each.spell_from))
     }
 }
 
-// Returns one for each herd and quality, with the most urgent first, as `shortages` has them.
-pub fn purchases(shortages: [Shortage]) -> List<Purchase> {
+fn Purchase.is_in(self, herd_id: Int, least: Quality, spell_from: DayNumber) -> Bool {
+  @herd_id == herd_id and @least == least and @spell_from == spell_from
+}
+
+// Returns one for each spell that has a shortage, with the most urgent first, as `shortages` has
+// them.
+pub fn purchases(shortages: [Shortage], needs: [Need]) -> List<Purchase> {
   claim result.sum(each => each.pounds) == shortages.sum(each => each.pounds)
-  claim are_for(result, shortages)
+  claim are_for(result, shortages, needs)
 
   var found = List<Purchase>()
   for done, shortage in shortages {
-    invariant are_for(found, shortages[..done])
+    invariant are_for(found, shortages[..done], needs)
 
     (herd_id, least) = (shortage.need.herd_id, shortage.need.least)
-    match found.find_where(each => each.herd_id == herd_id and each.least == least) {
+    spell_from = spells.first_day(needs, shortage.need)
+    match found.find_where(each => each.is_in(herd_id, least, spell_from)) {
       some(at) => {
         found[at].pounds += shortage.pounds
         found[at].needed_by = min(found[at].needed_by, shortage.first)
       }
-      none =>
-        found.push(Purchase { herd_id, least, needed_by: shortage.first, pounds: shortage.pounds })
+      none => found.push(Purchase {
+        herd_id,
+        least,
+        spell_from,
+        needed_by: shortage.first,
+        pounds: shortage.pounds,
+      })
     }
   }
 

@@ -27,9 +27,9 @@ test "a back row can be sold once the herds have finished the front one" {
   expect free_from(yard, 0, today: 0) == 0 and free_from(yard, 1, today: 0) == 5
 }
 
-test "a herd's shortages of one quality are added up before they're rounded to bales" {
+test "a herd's shortages in one spell are added up before they're rounded to bales" {
   needs = [dry_cows, Need { ..dry_cows, first: 10, last: 19 }, calving]
-  bought = purchases(planner.best_schedule([], needs).shortages)
+  bought = purchases(planner.best_schedule([], needs).shortages, needs)
   expect bought.map(each => (each.herd_id, Int(each.needed_by), each.bales(800)))
     == [(1, 0, 25), (2, 10, 13)]
 }

@@ -4,12 +4,11 @@ import time { Date, DayNumber }
 import ./feeding { Schedule, Shortage, feeders_of, goes_short }
 import ./hay { Spot, Stack }
 import ./herds { Herd }
-import ./market { BoughtPounds }
+import ./market { BoughtPounds, Purchase }
 import ./nutrition { Quality }
 import ./planner
 import ./season { Gap, Season }
 import ./stacks { Named }
-import ./weights { Balance }
 import ./yard { Draw, Yard, bales_taken }
 
 pub data Plan is Json {
@@ -54,10 +53,17 @@ pub data Feeding {
 }
 
 // Whether a plan says what a schedule does, so that the schedule's claims are true of the reply.
-spec fn Plan.reports(self, schedule: Schedule, season: Season, bought_lb: Int) -> Bool {
+spec fn Plan.reports(
+  self,
+  schedule: Schedule,
+  bought: [Purchase],
+  season: Season,
+  bought_lb: BoughtPounds,
+) -> Bool {
   are_the_draws(@feedings, schedule.yard)
     and are_the_stacks(@stacks, schedule.yard, season.first.day_number())
-    and are_the_shortages(@to_buy, schedule.shortages, bought_lb)
+    and market.are_for(bought, schedule.shortages, season.needs)
+    and are_the_purchases(@to_buy, bought, bought_lb)
     and @bales_reserved_for_calving == @stacks.sum(line => line.for_calving)
     and @bales_for_sale == @stacks.sum(line => line.for_sale)
     and @bales_to_buy == @to_buy.sum(line => line.bales)
@@ -105,26 +111,32 @@ spec fn calving_bales(draws: [Draw], stack: Int) -> Int {
   })
 }
 
-// Each shortage is bought for in time, and with less than a bale to spare for its herd and quality.
-spec fn are_the_shortages(to_buy: [ToBuy], shortages: [Shortage], bought_lb: Int) -> Bool {
-  shortages.all(shortage => {
-    to_buy.any(
-      line => shortage.is_of(line.herd_id, line.at_least)
-        and line.needed_by.day_number() <= shortage.first
-    )
+// Each purchase is in the one line for its herd and quality, and in time. Each is rounded up by
+// itself, so it has less than a bale to spare.
+spec fn are_the_purchases(to_buy: [ToBuy], bought: [Purchase], bought_lb: BoughtPounds) -> Bool {
+  bought.all(purchase => {
+    to_buy.any(line => line.is_for(purchase) and line.needed_by.day_number() <= purchase.needed_by)
   })
     and every at, line in to_buy {
-      pounds = market.pounds_to_buy(shortages, line.herd_id, line.at_least)
-      pounds <= Balance(line.bales * bought_lb) < pounds + Balance(bought_lb)
+      line.bales == bought.sum(each => if line.is_for(each) { each.bales(bought_lb) } else { 0 })
         and to_buy[..at].all(
           other => (other.herd_id, other.at_least) != (line.herd_id, line.at_least)
         )
     }
 }
 
+fn ToBuy.is_for(self, purchase: Purchase) -> Bool {
+  @herd_id == purchase.herd_id and @at_least == purchase.least
+}
+
 pub fn plan(in_store: [Named], on_farm: [Herd], season: Season, bought_lb: BoughtPounds) -> Plan {
   spec planned = planner.best_schedule(in_store.map(each => each.stack), season.needs)
-  claim result.reports(planned, season, bought_lb)
+  claim result.reports(
+    planned,
+    market.purchases(planned.shortages, season.needs),
+    season,
+    bought_lb,
+  )
   claim every at, bales in market.for_sale(planned, season) { result.stacks[at].for_sale == bales }
 
   // If anything is for sale, the feedings leave no herd hungry on any day, and no month is left
@@ -139,7 +151,7 @@ pub fn plan(in_store: [Named], on_farm: [Herd], season: Season, bought_lb: Bough
 
   schedule = planner.best_schedule(in_store.map(each => each.stack), season.needs)
   stack_plans = plan_stacks(in_store, schedule, season)
-  to_buy = list_to_buy(on_farm, schedule.shortages, bought_lb)
+  to_buy = list_to_buy(on_farm, market.purchases(schedule.shortages, season.needs), bought_lb)
   prove every need in season.needs {
     every day: DayNumber {
       if schedule.shortages.is_empty() {
@@ -165,16 +177,30 @@ pub fn plan(in_store: [Named], on_farm: [Herd], season: Season, bought_lb: Bough
   }
 }
 
-fn list_to_buy(on_farm: [Herd], shortages: [Shortage], bought_lb: BoughtPounds) -> List<ToBuy> {
-  claim are_the_shortages(result, shortages, bought_lb)
+fn list_to_buy(on_farm: [Herd], bought: [Purchase], bought_lb: BoughtPounds) -> List<ToBuy> {
+  claim are_the_purchases(result, bought, bought_lb)
 
-  market.purchases(shortages).map(purchase => ToBuy {
-    herd_id: purchase.herd_id,
-    herd: herd_name(on_farm, purchase.herd_id),
-    bales: purchase.bales(bought_lb),
-    at_least: purchase.least,
-    needed_by: Date.from_day_number(purchase.needed_by),
-  })
+  var lines = List<ToBuy>()
+  for done, purchase in bought {
+    invariant are_the_purchases(lines, bought[..done], bought_lb)
+
+    (bales, needed_by) = (purchase.bales(bought_lb), Date.from_day_number(purchase.needed_by))
+    match lines.find_where(line => line.is_for(purchase)) {
+      some(at) => {
+        lines[at].bales += bales
+        if purchase.needed_by < lines[at].needed_by.day_number() { lines[at].needed_by = needed_by }
+      }
+      none => lines.push(ToBuy {
+        herd_id: purchase.herd_id,
+        herd: herd_name(on_farm, purchase.herd_id),
+        bales,
+        at_least: purchase.least,
+        needed_by,
+      })
+    }
+  }
+
+  lines
 }
 
 fn list_feedings(in_store: [Named], on_farm: [Herd], yard: Yard) -> List<Feeding> {
@@ -253,6 +279,6 @@ fn fewer_if_unblocked(
 
   in_reach = stored.map(stack => Stack { ..stack, spot: Spot { ..stack.spot, row: 1 } })
   shortages = planner.best_schedule(in_reach, season.needs).shortages
-  bales = market.purchases(shortages).sum(purchase => purchase.bales(bought_lb))
+  bales = market.purchases(shortages, season.needs).sum(purchase => purchase.bales(bought_lb))
   if bales < as_stacked { bales } else { none }
 }
