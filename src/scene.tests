@@ -62,12 +62,12 @@ pub fn add_herd(name: Str) -> Int {
   farmer().post("/herds", json.object().put("name", name).finish()).int_at("id")
 }
 
-// Each animal eats 25 lb a day, which has to be 7% protein.
-pub fn set_need(herd_id: Int, month: Str, stage: Str, head: Int, min_tdn: Int) -> Reply {
+// The hay has to be 7% protein.
+pub fn set_need(herd_id: Int, month: Str, stage: Str, head: Int, min_tdn: Int, lb_per_head: Int = 25) -> Reply {
   body = json.object()
     .put("stage", stage)
     .put("head", head)
-    .put("daily_lb_per_head", 25)
+    .put("daily_lb_per_head", lb_per_head)
     .put("min_tdn_percent", min_tdn)
     .put("min_protein_percent", 7)
     .finish()
