@@ -1,11 +1,15 @@
-// Plans that follow recorded feedings. Today is 2027-01-09, and each plan covers ten days.
+// Plans that are made after the hands have recorded feedings.
 import json
 import keys
+import random
+import time { Date }
 import server/scenarios { Reply }
 import ./scene { farmer, with_server }
 
 with scenarios
 with keys.Keys, keys.KeyChecks = scene.fake_keys()
+
+// ## Ten days from 2027-01-09, worked out by hand
 
 // Stack 1 is 30 bales in the shed, and each has 994.15 lb today.
 fn with_farm(steps: fn()) {
@@ -117,5 +121,141 @@ test "a feeding counts for 30 days, and no longer" {
     _ = feed(1, 1, day)
     expect (bales_on(9), bales_in_all()) == (left_to_feed, left_to_feed)
     expect to_sell_and_buy() == (for_sale, 0)
+  })
+}
+
+// ## Records that are drawn at random, and followed on paper
+
+// The 30 days before it take in two other months.
+const today = Date.of(2027, 3, 1) else panic("that's a date")
+
+fn days_on(days: Int) -> Date {
+  today.plus_days(days) else panic("it's within weeks of today")
+}
+
+// A stack that was made 60 days ago, and its cutting as that's known now. It's 80% dry matter.
+data Hay { stack: Int, bale_lb: Int, daily_loss: Int, tdn: Int? }
+
+// In thousandths of a pound, as are the other weights here. Day 0 is today.
+fn Hay.bale_on(self, day: Int) -> Int {
+  @bale_lb * 800 * (100_000 - @daily_loss * (day + 60)) / 100_000
+}
+
+data Meal { day: Int, bales: Int, hay: Hay }
+data Month { daily: Int, min_tdn: Int }
+
+// `months` has those in which it needs hay, and `meals` is in the order of entry.
+data Herd { id: Int, months: Map<Int, Month>, meals: List<Meal> }
+
+fn random_hay(edit rng: random.Rng, name: Str) -> Hay {
+  (cover, daily_loss) = [("shed", 15), ("tarp", 40), ("open", 100)][rng.below(3)]
+  (baled_on, bale_lb) = ("{days_on(-60)}", [45, 700, 1_500][rng.below(3)])
+  cutting = scene.add_cutting(name, baled_on)
+  stack = scene.add_stack(cutting, scene.add_place(name, cover), 1, 1_000, baled_on)
+  _ = farmer().put("/cuttings/{cutting}/weight", json.object().put("bale_lb", bale_lb).finish())
+  if rng.below(6) == 0 { return Hay { stack, bale_lb, daily_loss, tdn: none } }
+
+  // The later sample counts, even for bales that were fed before it.
+  tdn = 50 + 4 * rng.below(3)
+  _ = scene.add_feed_test(cutting, "{today}", tdn, 10)
+  _ = scene.add_feed_test(cutting, baled_on, 45, 10)
+  Hay { stack, bale_lb, daily_loss, tdn }
+}
+
+fn random_herd(edit rng: random.Rng, name: Str, in_store: [Hay]) -> Herd {
+  var herd = Herd { id: scene.add_herd(name), months: Map(), meals: [] }
+  size = [1, 1, 4, 60][rng.below(4)]
+  for month in 1..=3 {
+    if rng.below(8) == 0 { continue }
+    (head, lb, min_tdn) = (size * min(rng.below(8), 1), 5 + rng.below(30), 50 + 4 * rng.below(2))
+    _ = scene.set_need(herd.id, "2027-0{month}", "maintenance", head, min_tdn, lb)
+    if head > 0 {
+      herd.months[month] = Month { daily: head * lb * 1_000, min_tdn }
+    }
+  }
+
+  for _ in 0..rng.below(6) {
+    day = [0, -rng.below(3), -rng.below(35), -29 - rng.below(3)][rng.below(4)]
+    meal = Meal { day, bales: 1 + rng.below(3), hay: in_store[rng.below(in_store.size)] }
+    entry = feed(meal.hay.stack, meal.bales, "{days_on(day)}", herd.id)
+    if rng.below(6) == 0 {
+      _ = farmer().post("/entries/{entry}/undo", "")
+    } else {
+      herd.meals.push(meal)
+    }
+  }
+
+  herd
+}
+
+// What the herd would go without on each of the next 20 days, if it were given no more.
+fn Herd.lacking(self) -> List<Int> {
+  var lacking = List.filled(20, 0), in_feeder = 0, last: Meal? = none
+  for day in -30..20 {
+    month = @months.get(days_on(day).month) else {
+      in_feeder = 0
+      continue
+    }
+
+    if (last?.hay.tdn else 0) < month.min_tdn { in_feeder = 0 }
+    for meal in @meals.filter(each => each.day == day and (each.hay.tdn else 0) >= month.min_tdn) {
+      in_feeder += meal.bales * meal.hay.bale_on(day)
+      last = meal
+    }
+
+    if day >= 0 { lacking[day] = max(month.daily - in_feeder, 0) }
+    in_feeder =
+      (in_feeder - month.daily).clamp(0, last.map(meal => meal.hay.bale_on(meal.day)) else 0)
+  }
+
+  lacking
+}
+
+// A herd's lines in one of a plan's lists, each as a date and a number of bales.
+fn lines_for(planned: Reply, list: Str, date: Str, herd: Herd) -> List<(Text, Int)> {
+  json.parse(planned.body)
+    .at(list)
+    .items()
+    .list()
+    .filter(line => line.at("herd_id").int() == herd.id)
+    .map(line => (Text(line.at(date).text()), line.at("bales").int()))
+}
+
+test "a plan starts from just what the records leave in each feeder" (seed: u64) {
+  set_time_limit(120s)
+  with_server(() => {
+    var rng = random.new(seed)
+    in_store = List.filled_by(4, n => random_hay(edit rng, "Hay {n}"))
+    herds = List.filled_by(10, n => random_herd(edit rng, "Herd {n}", in_store))
+    for hay in in_store {
+      left = 1_000
+        - herds.sum(herd => herd.meals.filter(meal => meal.hay == hay).sum(meal => meal.bales))
+      _ = farmer().post("/stacks/{hay.stack}/discard", json.object().put("bales", left).finish())
+    }
+
+    // With no hay, what's to buy shows each feeder to within 10 lb.
+    question = "/plan?grass_on={days_on(20)}&days_late=0&bought_dry_matter_lb=10"
+    bare = farmer().get(question)
+    expect not bare.contains(`"month":"2027-01"`) and not bare.contains(`"month":"2027-02"`)
+
+    // With plenty, no bale goes out until the feeder can't last the day.
+    cutting = scene.add_cutting("Plenty", "{today}")
+    _ = scene.add_feed_test(cutting, "{today}", 60, 10)
+    _ = scene.add_stack(cutting, 1, 1, 1_000, "{today}")
+    stocked = farmer().get(question)
+
+    for herd in herds {
+      lacking = herd.lacking()
+      (to_buy, fed) =
+        (lines_for(bare, "to_buy", "needed_by", herd), lines_for(stocked, "feedings", "day", herd))
+      day = lacking.find_where(pounds => pounds > 0) else {
+        expect to_buy.is_empty() and fed.is_empty()
+        continue
+      }
+
+      expect to_buy == [("{days_on(day)}", lacking.sum().ceil_div(10_000))]
+      expect fed[0].0 == "{days_on(day)}"
+      if day == 0 { expect fed[0].1 == lacking[0].ceil_div(800_000) }
+    }
   })
 }

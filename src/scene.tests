@@ -63,7 +63,14 @@ pub fn add_herd(name: Str) -> Int {
 }
 
 // The hay has to be 7% protein.
-pub fn set_need(herd_id: Int, month: Str, stage: Str, head: Int, min_tdn: Int, lb_per_head: Int = 25) -> Reply {
+pub fn set_need(
+  herd_id: Int,
+  month: Str,
+  stage: Str,
+  head: Int,
+  min_tdn: Int,
+  lb_per_head: Int = 25,
+) -> Reply {
   body = json.object()
     .put("stage", stage)
     .put("head", head)
