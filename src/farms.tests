@@ -1,7 +1,7 @@
 // Farms that are drawn at random. A stack's id and a herd's id are their positions.
 import random
 import time { Date, DayNumber, YearMonth }
-import ./hay { Need, Spot, Stack }
+import ./hay { Feeder, InFeeders, Need, Spot, Stack }
 import ./herds { DailyPounds, MonthlyNeed, Ration }
 import ./market { BoughtPounds }
 import ./nutrition { Analysis, Percent, Quality, Stage }
@@ -17,6 +17,21 @@ pub data Farm {
   gaps: List<Gap>,
   season: Season,
   bought_lb: BoughtPounds,
+  in_feeders: InFeeders = Map(),
+}
+
+// Most herds start with up to a day's hay and a large bale, which may be too poor for a later need.
+pub fn Farm.with_feeders(self, seed: u64) -> Farm {
+  var rng = random.new(~seed), farm = self
+  day = @season.first.day_number()
+  for need in @needs {
+    if need.first != day or rng.below(4) == 0 { continue }
+    quality = [need.least, Quality { tdn_percent: 65, protein_percent: 15 }][rng.below(2)]
+    pounds = Pounds.units(rng.below(need.daily_lb.units + 1_500_000))
+    farm.in_feeders[need.herd_id] = Feeder { day, quality, pounds }
+  }
+
+  farm
 }
 
 // ## Small farms, of which a test can try thousands

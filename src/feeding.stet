@@ -2,8 +2,8 @@
 part proofs/feeding
 
 import time { DayNumber }
-import ./feeders { Feeders, Remains, after_meal, are_all_needed, pounds_in, usable, weight }
-import ./hay { Bales, Need, Stack, never_overlap }
+import ./feeders { Feeders, Remains, after_meal, are_all_needed, noted, pounds_in, usable, weight }
+import ./hay { Bales, Feeder, InFeeders, Need, Stack, never_overlap }
 import ./nutrition { Quality, Stage }
 import ./promises { Promises }
 import ./reserves { Reserves }
@@ -30,12 +30,12 @@ pub type Schedule {
   claim is_complete(feeders_of(@yard, @needs), @shortages)
   claim is_sparing(feeders_of(@yard, @needs), @excuses)
 
-pub spec fn Schedule.is_for(self, stacks: [Stack], needs: [Need]) -> Bool {
-  @yard.stacks == stacks and @needs == needs
+pub spec fn Schedule.is_for(self, start: Yard, needs: [Need]) -> Bool {
+  @yard.began_as(start) and @needs == needs
 }
 
 pub spec fn feeders_of(yard: Yard, needs: [Need]) -> Feeders {
-  Feeders { stacks: yard.stacks, needs, draws: yard.draws }
+  Feeders { stacks: yard.stacks, at_start: yard.in_feeders, needs, draws: yard.draws }
 }
 
 // Each day on which a herd lacks hay is in just one shortage, no other day is in any, and each
@@ -114,9 +114,6 @@ fn Choices.new(yard: Yard, preferred: [Size]) -> Choices {
   Choices { remaining, in_reach }
 }
 
-// What a herd had left of its last bale at the end of `day`.
-data Leftover { stack: Size, pounds: Pounds, day: DayNumber }
-
 // `preferred` lists the stacks in the order in which to try them. On each day the herds that need
 // good feed most choose first, and each is given what it was promised before it chooses.
 pub fn schedule(
@@ -128,13 +125,17 @@ pub fn schedule(
 ) -> Schedule {
   require start.draws.is_empty()
   proved require never_overlap(needs)
-  claim result.is_for((old start).stacks, needs) and result.excuses == (old promised).excuses
+  claim result.is_for(old start, needs) and result.excuses == (old promised).excuses
 
-  var yard = start, leftovers = Map<Int, Leftover>(), shortages = List<Shortage>()
+  var yard = start, shortages = List<Shortage>()
   first = needs.map(need => need.first).min()
     else return Schedule { yard, needs: [], shortages, excuses: promised.excuses }
   last = needs.map(need => need.last).max() else panic("there's a need")
-  var choices = Choices(yard, preferred)
+  if yard.in_feeders.any((_, feeder) => feeder.day > first) {
+    panic("no need is from before the feeders")
+  }
+
+  var leftovers = copy yard.in_feeders, choices = Choices(yard, preferred)
   neediest_first = needs.sorted_by(need => -Int(need.stage))
 
   proof starts_up_to_date(feeders_of(yard, needs), leftovers, shortages, first)
@@ -199,7 +200,7 @@ pub fn schedule(
 // Returns the pounds that it couldn't find.
 fn feed_herd(
   edit yard: Yard,
-  edit leftovers: Map<Int, Leftover>,
+  edit leftovers: InFeeders,
   edit held: Reserves,
   edit promised: Promises,
   edit choices: Choices,
@@ -208,7 +209,7 @@ fn feed_herd(
 ) -> Pounds {
   proved require if yard.draws.last() is some(draw) { draw.day <= day }
   claim if yard.draws.last() is some(draw) { draw.day <= day }
-  claim yard.stacks == (old yard).stacks and (old yard).draws.is_prefix_of(yard.draws)
+  claim yard.began_as(old yard) and (old yard).draws.is_prefix_of(yard.draws)
   claim is_meal(
     yard.stacks,
     old leftovers,
@@ -228,8 +229,8 @@ fn feed_herd(
     yard.draws[(old yard).draws.size..],
   )
 
-  var newest: Leftover? = none, lacking: Balance = need.daily_lb
-  if leftovers.get(need.herd_id) is some(leftover) and leftover.is_usable(yard, need, day) {
+  var newest: Feeder? = none, lacking: Balance = need.daily_lb
+  if leftovers.get(need.herd_id) is some(leftover) and is_usable(leftover, need, day) {
     lacking -= leftover.pounds
     newest = leftover
   }
@@ -241,13 +242,14 @@ fn feed_herd(
   spec (earlier, carried_over, unmet) = (yard.draws, newest, lacking)
   spec var given: [Draw] = []
   loop {
-    invariant yard.stacks == (old yard).stacks and yard.draws == earlier + given
+    invariant yard.began_as(old yard) and yard.draws == earlier + given
     invariant given.all(draw => draw.need == need and draw.day == day)
     invariant lacking == unmet - pounds_in(yard.stacks, given)
     invariant are_all_needed(yard.stacks, given, unmet + ignored)
     invariant if given.last() is some(draw) {
       newest is some(bales)
-        and bales.stack == draw.stack
+        and draw.stack < yard.stacks.size
+        and yard.stacks[draw.stack].analysis?.quality == bales.quality
         and bales.pounds == weight(yard.stacks, draw)
     } else {
       newest == carried_over
@@ -262,15 +264,16 @@ fn feed_herd(
 
     pounds = draw.bales * yard.stacks[draw.stack].pounds_per_bale(day)
     lacking -= pounds
-    newest = Leftover { stack: draw.stack, pounds, day }
+    quality = yard.stacks[draw.stack].analysis?.quality else panic("only tested hay is fed")
+    newest = Feeder { day, quality, pounds }
   }
 
   // If the herd already had enough, the older hay may be poorer, and isn't counted on again.
   if lacking < 0 and newest is some(bales) {
-    leftovers[need.herd_id] = Leftover {
-      stack: bales.stack,
+    leftovers[need.herd_id] = Feeder {
+      day: day + 1,
+      quality: bales.quality,
       pounds: min(-lacking, bales.pounds),
-      day,
     }
   }
 
@@ -361,8 +364,8 @@ fn is_free(
 }
 
 // A herd finishes its bale the next day, unless it has come to need better hay.
-fn Leftover.is_usable(self, yard: Yard, need: Need, day: DayNumber) -> Bool {
-  @day + 1 == day and yard.stacks[@stack].is_as_good_as(need.least)
+fn is_usable(leftover: Feeder, need: Need, day: DayNumber) -> Bool {
+  leftover.day == day and leftover.quality.meets(need.least)
 }
 
 fn add_shortage(edit shortages: List<Shortage>, need: Need, day: DayNumber, pounds: Pounds) {

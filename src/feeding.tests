@@ -9,7 +9,7 @@ fn in_order(
 ) -> Schedule {
   preferred = List.filled_by(stacks.size, at => Size(at))
   promised = Promises(stacks.size, draws, excuses)
-  schedule(Yard(stacks), needs, preferred, Reserves(stacks.size), promised)
+  schedule(Yard(stacks, Map()), needs, preferred, Reserves(stacks.size), promised)
 }
 
 fn Schedule.days_and_stacks(self) -> List<(Int, Int)> {

@@ -1,4 +1,4 @@
-// What a plan is made from: the stacks, and the herds' needs.
+// What a plan is made from: the stacks, the herds' needs, and what's in their feeders.
 import time { DayNumber }
 import ./nutrition { Analysis, Quality, Stage }
 import ./weathering { Exposure, whole_bale }
@@ -29,6 +29,12 @@ pub data Need {
   daily_lb: Pounds,
   least: Quality,
 }
+
+// What a herd has to eat on `day`, before a plan gives it any more.
+pub data Feeder { day: Int, quality: Quality, pounds: Pounds }
+
+// They're known by their herds' ids. A herd that has none has nothing to eat.
+pub type InFeeders = Map<Int, Feeder>
 
 pub spec fn Need.is_for(self, herd_id: Int, day: Int) -> Bool {
   @herd_id == herd_id and @first <= day <= @last

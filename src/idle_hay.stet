@@ -40,7 +40,7 @@ spec fn is_fed_before(yard: Yard, stack: Int, day: Int) -> Bool {
 }
 
 spec fn is_settled(schedule: Schedule, start: Yard, needs: [Need]) -> Bool {
-  is_fair(schedule) and leaves_none(schedule) and schedule.is_for(start.stacks, needs)
+  is_fair(schedule) and leaves_none(schedule) and schedule.is_for(start, needs)
 }
 
 // A schedule with no idle hay is returned as it is.
@@ -51,7 +51,7 @@ spec fn is_settled(schedule: Schedule, start: Yard, needs: [Need]) -> Bool {
 pub fn feed_out(start: Yard, needs: [Need], rationed: Rationed) -> Schedule {
   require start.draws.is_empty()
   proved require never_overlap(needs)
-  proved require is_fair(rationed.schedule) and rationed.schedule.is_for(start.stacks, needs)
+  proved require is_fair(rationed.schedule) and rationed.schedule.is_for(start, needs)
   proved require rationed.schedule.excuses.is_empty()
   claim is_settled(result, start, needs)
 
@@ -75,7 +75,7 @@ const max_tries = 40
 pub fn feed_out_as_needed(start: Yard, needs: [Need], first: Rationed) -> Schedule? {
   require start.draws.is_empty()
   proved require never_overlap(needs)
-  proved require is_fair(first.schedule) and first.schedule.is_for(start.stacks, needs)
+  proved require is_fair(first.schedule) and first.schedule.is_for(start, needs)
   proved require first.schedule.excuses.is_empty()
   claim if result is some(found) { is_settled(found, start, needs) and found.excuses.is_empty() }
   claim if result is some(found) { found.pounds_short() <= first.schedule.pounds_short() }
@@ -111,7 +111,7 @@ fn release_idle(rationed: Rationed) -> Reserves {
 fn top_up(start: Yard, needs: [Need], rationed: Rationed, excuses: [Shortage]) -> Schedule? {
   require start.draws.is_empty()
   proved require never_overlap(needs)
-  proved require is_fair(rationed.schedule) and rationed.schedule.is_for(start.stacks, needs)
+  proved require is_fair(rationed.schedule) and rationed.schedule.is_for(start, needs)
   proved require rationed.schedule.excuses.is_empty()
   claim if result is some(found) { is_settled(found, start, needs) }
   claim if result is some(found) { found.excuses.is_empty() or found.excuses == excuses }

@@ -4,7 +4,7 @@ import ./planner
 // Takes the last resort whether the farm needs it or not, and returns whether that fed any idle
 // hay.
 fn Farm.takes_last_resort(self) -> Bool {
-  (start, needs) = (Yard(@stacks), @season.needs)
+  (start, needs) = (Yard(@stacks, @in_feeders), @season.needs)
   rationed = planner.ration_in_best_order(start, needs)
   before = rationed.schedule
   after =

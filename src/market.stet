@@ -33,12 +33,12 @@ pub fn for_sale(schedule: Schedule, season: Season) -> List<Bales> {
   }
 
   // The farm that the sale leaves has nothing to buy.
-  claim result.all(bales => bales == 0) or can_do_without(schedule.yard.stacks, result, season)
+  claim result.all(bales => bales == 0) or can_do_without(schedule.yard, result, season)
 
   // All the spare hay is offered, if the farm can do without it.
   claim if schedule.shortages.is_empty() and season.gaps.is_empty() {
     spare = surplus(schedule.yard, season.first.day_number())
-    result == spare or not can_do_without(schedule.yard.stacks, spare, season)
+    result == spare or not can_do_without(schedule.yard, spare, season)
   }
 
   yard = schedule.yard
@@ -48,7 +48,7 @@ pub fn for_sale(schedule: Schedule, season: Season) -> List<Bales> {
 
   var sale = surplus(yard, season.first.day_number()), step: Bales = 1
   while sale.any(bales => bales > 0) {
-    next = planner.best_schedule(after_sale(yard.stacks, sale), season.needs)
+    next = planner.best_schedule(after_sale(yard.stacks, sale), yard.in_feeders, season.needs)
     shortage = next.shortages.first() else break
     keep_back(edit sale, yard, shortage.need, step)
     step = min(step * 2, hay.max_bales)
@@ -58,8 +58,9 @@ pub fn for_sale(schedule: Schedule, season: Season) -> List<Bales> {
 }
 
 // It's only for claims.
-fn can_do_without(stacks: [Stack], sale: [Bales], season: Season) -> Bool {
-  planner.best_schedule(after_sale(stacks, sale), season.needs).shortages.is_empty()
+fn can_do_without(yard: Yard, sale: [Bales], season: Season) -> Bool {
+  planner.best_schedule(after_sale(yard.stacks, sale), yard.in_feeders, season.needs).shortages
+    .is_empty()
 }
 
 fn after_sale(stacks: [Stack], sale: [Bales]) -> List<Stack> {

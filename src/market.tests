@@ -6,7 +6,7 @@ const calving = need(2, 10, 19, :near_calving, good)
 
 fn offered(stacks: [Stack], needs: [Need]) -> List<Bales> {
   (first, last) = (Date.from_day_number(0), Date.from_day_number(19))
-  for_sale(planner.best_schedule(stacks, needs), Season { first, last, needs, gaps: [] })
+  for_sale(planner.best_schedule(stacks, Map(), needs), Season { first, last, needs, gaps: [] })
 }
 
 test "only what the herds leave is for sale" {
@@ -23,13 +23,14 @@ test "untested hay isn't for sale, and nor is what's behind it" {
 }
 
 test "a back row can be sold once the herds have finished the front one" {
-  yard = planner.best_schedule([stack(1, 1, 6, poor), stack(1, 2, 20, poor)], [dry_cows]).yard
+  yard =
+    planner.best_schedule([stack(1, 1, 6, poor), stack(1, 2, 20, poor)], Map(), [dry_cows]).yard
   expect free_from(yard, 0, today: 0) == 0 and free_from(yard, 1, today: 0) == 5
 }
 
 test "a herd's shortages in one spell are added up before they're rounded to bales" {
   needs = [dry_cows, Need { ..dry_cows, first: 10, last: 19 }, calving]
-  bought = purchases(planner.best_schedule([], needs).shortages, needs)
+  bought = purchases(planner.best_schedule([], Map(), needs).shortages, needs)
   expect bought.map(each => (each.herd_id, Int(each.needed_by), each.bales(800)))
     == [(1, 0, 25), (2, 10, 13)]
 }

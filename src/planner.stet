@@ -2,7 +2,7 @@
 // how far the hay goes: a Yard, rationing and idle_hay keep their rules in any order.
 import time { DayNumber }
 import ./feeding { Schedule, feeders_of, goes_short }
-import ./hay { Need, Stack, never_overlap }
+import ./hay { InFeeders, Need, Stack, never_overlap }
 import ./idle_hay
 import ./nutrition { Quality }
 import ./rationing { Rationed }
@@ -25,15 +25,16 @@ spec fn has_no_hay_for(yard: Yard, need: Need, day: DayNumber) -> Bool {
   }
 }
 
-pub fn best_schedule(stacks: [Stack], needs: [Need]) -> Schedule {
+pub fn best_schedule(stacks: [Stack], in_feeders: InFeeders, needs: [Need]) -> Schedule {
   proved require never_overlap(needs)
-  claim rationing.is_fair(result) and result.is_for(stacks, needs)
+  claim rationing.is_fair(result) and result.is_for(Yard(stacks, in_feeders), needs)
   claim idle_hay.leaves_none(result)
   claim result.excuses.is_empty()
-    or result.excuses == ration_in_best_order(Yard(stacks), needs).schedule.shortages
+    or result.excuses == ration_in_best_order(Yard(stacks, in_feeders), needs).schedule.shortages
 
   // Neither idle hay nor shares leave the neediest stage that they affect lacking more.
-  claim result.pounds_short() <= ration_in_best_order(Yard(stacks), needs).schedule.pounds_short()
+  claim result.pounds_short()
+    <= ration_in_best_order(Yard(stacks, in_feeders), needs).schedule.pounds_short()
   claim every need in needs {
     every day: DayNumber {
       if goes_short(feeders_of(result.yard, needs), need, day) {
@@ -44,7 +45,7 @@ pub fn best_schedule(stacks: [Stack], needs: [Need]) -> Schedule {
     feeding.hunger_is_listed(result, need, day)
   }
 
-  start = Yard(stacks)
+  start = Yard(stacks, in_feeders)
   rationed = ration_in_best_order(start, needs)
   plain = idle_hay.feed_out(start, needs, rationed)
   if plain.shortages.is_empty() { return plain }
@@ -89,7 +90,7 @@ fn share_by_quality(schedule: Schedule, preferred: [Size]) -> Shares {
 pub fn ration_in_best_order(start: Yard, needs: [Need]) -> Rationed {
   require start.draws.is_empty()
   proved require never_overlap(needs)
-  claim rationing.is_fair(result.schedule) and result.schedule.is_for(start.stacks, needs)
+  claim rationing.is_fair(result.schedule) and result.schedule.is_for(start, needs)
   claim result.schedule.excuses.is_empty()
 
   stacks = start.stacks

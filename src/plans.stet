@@ -42,5 +42,5 @@ fn show_plan(reader: Reader, request: http.Request, asked: Question) -> Plan {
   })
 
   season = Season(today, last, on_farm.map(herd => herd.id.value), entered)
-  request.compute(() => report.plan(in_store, on_farm, season, asked.bought_dry_matter_lb))
+  request.compute(() => report.plan(in_store, Map(), on_farm, season, asked.bought_dry_matter_lb))
 }

@@ -38,7 +38,7 @@ const exact_rounds = 100
 pub fn ration(start: Yard, needs: [Need], preferred: [Size], take held: Reserves) -> Rationed {
   require start.draws.is_empty()
   proved require never_overlap(needs)
-  claim is_fair(result.schedule) and result.schedule.is_for(start.stacks, needs)
+  claim is_fair(result.schedule) and result.schedule.is_for(start, needs)
   claim result.schedule.excuses.is_empty()
   claim feeding.schedule.calls.size <= max_rounds
 
@@ -59,7 +59,7 @@ pub fn ration(start: Yard, needs: [Need], preferred: [Size], take held: Reserves
 fn hold_everything(start: Yard, needs: [Need], preferred: [Size], take held: Reserves) -> Rationed {
   require start.draws.is_empty()
   proved require never_overlap(needs)
-  claim is_fair(result.schedule) and result.schedule.is_for(start.stacks, needs)
+  claim is_fair(result.schedule) and result.schedule.is_for(start, needs)
   claim result.schedule.excuses.is_empty()
 
   for need in needs {

@@ -5,7 +5,7 @@ import ./weathering { Exposure }
 
 fn in_order(stacks: [Stack], needs: [Need]) -> Schedule {
   preferred = List.filled_by(stacks.size, at => Size(at))
-  ration(Yard(stacks), needs, preferred, Reserves(stacks.size)).schedule
+  ration(Yard(stacks, Map()), needs, preferred, Reserves(stacks.size)).schedule
 }
 
 fn Schedule.bales_for(self, herd_id: Int) -> Int {
@@ -63,14 +63,14 @@ test "hay can always be rationed by holding everything, and the idle hay then gi
   seed: u64,
 ) {
   farm = if each(true, false) { random_farm(seed) } else { recorded_farm(seed) }
-  (start, needs) = (Yard(farm.stacks), farm.season.needs)
+  (start, needs) = (Yard(farm.stacks, Map()), farm.season.needs)
   preferred = List.filled_by(farm.stacks.size, at => Size(at))
   rationed = hold_everything(start, needs, preferred, Reserves(farm.stacks.size))
   expect idle_hay.feed_out(start, needs, rationed) succeeds
 }
 
 test "when everything was held, dry cows still get what the cows near calving won't eat" {
-  (start, needs) = (Yard([stack(1, 1, 15, good)]), [dry_cows, calving])
+  (start, needs) = (Yard([stack(1, 1, 15, good)], Map()), [dry_cows, calving])
   rationed = hold_everything(start, needs, [0], Reserves(1))
   fed = idle_hay.feed_out(start, needs, rationed)
   expect (rationed.schedule.bales_for(1), fed.bales_for(1), fed.bales_for(3)) == (0, 5, 10)

@@ -2,7 +2,7 @@
 import json { Json }
 import time { Date, DayNumber }
 import ./feeding { Schedule, Shortage, feeders_of, goes_short }
-import ./hay { Spot, Stack }
+import ./hay { InFeeders, Spot, Stack }
 import ./herds { Herd }
 import ./market { BoughtPounds, Purchase }
 import ./nutrition { Quality }
@@ -129,8 +129,14 @@ fn ToBuy.is_for(self, purchase: Purchase) -> Bool {
   @herd_id == purchase.herd_id and @at_least == purchase.least
 }
 
-pub fn plan(in_store: [Named], on_farm: [Herd], season: Season, bought_lb: BoughtPounds) -> Plan {
-  spec planned = planner.best_schedule(in_store.map(each => each.stack), season.needs)
+pub fn plan(
+  in_store: [Named],
+  in_feeders: InFeeders,
+  on_farm: [Herd],
+  season: Season,
+  bought_lb: BoughtPounds,
+) -> Plan {
+  spec planned = planner.best_schedule(in_store.map(each => each.stack), in_feeders, season.needs)
   claim result.reports(
     planned,
     market.purchases(planned.shortages, season.needs),
@@ -149,7 +155,7 @@ pub fn plan(in_store: [Named], on_farm: [Herd], season: Season, bought_lb: Bough
     }
   }
 
-  schedule = planner.best_schedule(in_store.map(each => each.stack), season.needs)
+  schedule = planner.best_schedule(in_store.map(each => each.stack), in_feeders, season.needs)
   stack_plans = plan_stacks(in_store, schedule, season)
   to_buy = list_to_buy(on_farm, market.purchases(schedule.shortages, season.needs), bought_lb)
   prove every need in season.needs {
@@ -166,9 +172,7 @@ pub fn plan(in_store: [Named], on_farm: [Herd], season: Season, bought_lb: Bough
     last_day: season.last,
     bales_for_sale: stack_plans.sum(each => each.for_sale),
     bales_to_buy,
-    bales_to_buy_if_unblocked: fewer_if_unblocked(
-      schedule.yard.stacks, season, bought_lb, bales_to_buy,
-    ),
+    bales_to_buy_if_unblocked: fewer_if_unblocked(schedule.yard, season, bought_lb, bales_to_buy),
     bales_reserved_for_calving: stack_plans.sum(each => each.for_calving),
     missing_needs: season.gaps,
     to_buy,
@@ -268,17 +272,18 @@ fn plan_stacks(in_store: [Named], schedule: Schedule, season: Season) -> List<St
 
 // The bales to buy if every stack could be reached, provided that's under `as_stacked`.
 fn fewer_if_unblocked(
-  stored: [Stack],
+  yard: Yard,
   season: Season,
   bought_lb: BoughtPounds,
   as_stacked: Int,
 ) -> Int? {
   claim if result is some(bales) { 0 <= bales < as_stacked }
 
+  stored = yard.stacks
   if as_stacked == 0 or not stored.any(stack => stack.is_blocked_among(stored)) { return none }
 
   in_reach = stored.map(stack => Stack { ..stack, spot: Spot { ..stack.spot, row: 1 } })
-  shortages = planner.best_schedule(in_reach, season.needs).shortages
+  shortages = planner.best_schedule(in_reach, yard.in_feeders, season.needs).shortages
   bales = market.purchases(shortages, season.needs).sum(purchase => purchase.bales(bought_lb))
   if bales < as_stacked { bales } else { none }
 }

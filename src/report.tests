@@ -9,7 +9,7 @@ import ./nutrition { Stage }
 fn Farm.plan(self) -> Plan {
   named = @stacks.map(stack => Named { stack, cutting: "", place: "" })
   on_farm = List.filled_by(@herd_count, id => Herd { id: Id(id), name: "" })
-  plan(named, on_farm, @season, @bought_lb)
+  plan(named, @in_feeders, on_farm, @season, @bought_lb)
 }
 
 // The audit weighs in thousandths of a pound.
@@ -25,8 +25,10 @@ fn sound_pounds(stack: Stack, day: Int) -> Int {
   max(Int(stack.bale_lb) * found.dry_matter_percent.units * sound / 100_000, 0)
 }
 
-fn is_good_enough(stack: Stack, need: Need) -> Bool {
-  found = stack.analysis?.quality else return false
+fn is_good_enough(stack: Stack, need: Need) -> Bool { will_do(stack.analysis?.quality, need) }
+
+fn will_do(quality: Quality?, need: Need) -> Bool {
+  found = quality else return false
   found.tdn_percent >= need.least.tdn_percent
     and found.protein_percent >= need.least.protein_percent
 }
@@ -89,7 +91,8 @@ data Early { herd_id: Int, day: Int, bales: Int }
 data Winter { lacking: Map<Quality, Lack> = Map(), early: List<Early> = [] }
 
 fn Farm.audit_herd(self, planned: Plan, fates: [Fate], herd_id: Int) -> Winter {
-  var winter = Winter {}, in_feeder = 0, last_fed: Int? = none
+  at_start = @in_feeders.get(herd_id)
+  var winter = Winter {}, in_feeder = at_start?.pounds.units else 0, last_fed = at_start?.quality
   var heaviest = 0, may_have_had_idle_hay = false, left_of_bought = 0
   by_day = planned.feedings.filter(each => each.herd_id == herd_id).group_by(each => each.day)
   for days_in, date in @season.first.through(@season.last) {
@@ -101,7 +104,7 @@ fn Farm.audit_herd(self, planned: Plan, fates: [Fate], herd_id: Int) -> Winter {
 
     // A bought bale is only counted on while the herd goes on needing that very quality.
     if @need_on(herd_id, day - 1)?.least != need.least { left_of_bought = 0 }
-    if last_fed is some(id) and not is_good_enough(@stacks[id], need) { in_feeder = 0 }
+    if not will_do(last_fed, need) { in_feeder = 0 }
     var put_out = 0, early = 0
     for feeding in given {
       pounds = sound_pounds(@stacks[feeding.stack_id], day)
@@ -114,7 +117,7 @@ fn Farm.audit_herd(self, planned: Plan, fates: [Fate], herd_id: Int) -> Winter {
       }
 
       heaviest = max(heaviest, pounds)
-      last_fed = feeding.stack_id
+      last_fed = @stacks[feeding.stack_id].analysis?.quality
     }
 
     if early > 0 {
@@ -158,7 +161,7 @@ fn Farm.may_be_idle(self, stack: Stack, need: Need, day: Int) -> Bool {
 
 // This is the planner's own word, so it never excuses a farm from the limits in `audit_herd`.
 fn Farm.needs_last_resort(self) -> Bool {
-  (start, needs) = (Yard(@stacks), @season.needs)
+  (start, needs) = (Yard(@stacks, @in_feeders), @season.needs)
   idle_hay.feed_out_as_needed(start, needs, planner.ration_in_best_order(start, needs)) is none
 }
 
@@ -317,6 +320,27 @@ test "farms with monthly records pass the audit, and many sell, buy or have a mo
   }
 
   expect sellers > 100 and buyers > 100 and unfinished > 10
+}
+
+test "so can a plan that starts with hay in the feeders" (seed: u64) {
+  set_time_limit(120s)
+  farm = if each(true, false) { random_farm(seed) } else { recorded_farm(seed) }
+  _ = farm.with_feeders(seed).audit()
+}
+
+test "the first farms pass the audit with hay in their feeders, and many then feed less" {
+  set_time_limit(120s)
+  var feed_less = 0
+  for seed in 0..2_000 {
+    farm = random_farm(u64(seed))
+    Audited { planned, early } = farm.with_feeders(u64(seed)).audit()
+    expect early.is_empty()
+    if planned.feedings.sum(each => each.bales) < farm.plan().feedings.sum(each => each.bales) {
+      feed_less += 1
+    }
+  }
+
+  expect feed_less > 300
 }
 
 // If these farms sold all that they don't feed, their next plans would ask for hay.

@@ -50,7 +50,7 @@ fn plan(in_store: [Stack], rations: [List<Ration>], last: Date) -> Plan {
   ids = List.filled_by(rations.size, id => Int(id))
   named = in_store.map(each => Named { stack: each, cutting: "", place: "" })
   on_farm = ids.map(id => Herd { id: Id(id), name: "" })
-  report.plan(named, on_farm, Season(today, last, ids, entered), 1_000)
+  report.plan(named, Map(), on_farm, Season(today, last, ids, entered), 1_000)
 }
 
 fn plan_january(in_store: [Stack], rations: [Ration]) -> Plan {

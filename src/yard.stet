@@ -1,7 +1,7 @@
 // The stacks as a plan draws them down. A plan can only take bales through a Yard, so its claims
 // hold whichever way the plan chooses them. A stack is known here by its position in `stacks`.
 import time { DayNumber }
-import ./hay { Bales, Need, Spot, Stack }
+import ./hay { Bales, InFeeders, Need, Spot, Stack }
 
 pub data Draw { day: DayNumber, need: Need, stack: Size, bales: Bales }
 
@@ -34,6 +34,7 @@ spec fn is_in_the_way(stacks: [Stack], left: [Bales], front: Int, stack: Stack) 
 
 pub type Yard {
   pub readonly stacks: List<Stack>,
+  pub readonly in_feeders: InFeeders,  // As they are before the first draw.
   pub readonly left: List<Bales>,
   pub readonly draws: List<Draw>,
   in_the_way: List<Int>,  // Kept for each stack, since a plan asks about each many times a day.
@@ -53,12 +54,18 @@ pub type Yard {
     draw.stack < @stacks.size and @stacks[draw.stack].suits(draw.need, draw.day)
   }
 
-pub fn Yard.new(stacks: [Stack]) -> Yard {
-  claim result.stacks == stacks and result.draws.is_empty()
+pub fn Yard.new(stacks: [Stack], in_feeders: InFeeders) -> Yard {
+  claim result.stacks == stacks
+    and identical(result.in_feeders, in_feeders)
+    and result.draws.is_empty()
 
   left: List<Bales> = stacks.map(stack => stack.bales)
   in_the_way = stacks.map(stack => count_in_the_way(stacks, left, stack))
-  Yard { stacks: copy stacks, left, draws: [], in_the_way }
+  Yard { stacks: copy stacks, in_feeders, left, draws: [], in_the_way }
+}
+
+pub spec fn Yard.began_as(self, start: Yard) -> Bool {
+  @stacks == start.stacks and identical(@in_feeders, start.in_feeders)
 }
 
 fn count_in_the_way(stacks: [Stack], left: [Bales], stack: Stack) -> Int {
@@ -96,7 +103,7 @@ pub spec fn Yard.can_draw(self, draw: Draw) -> Bool {
 pub fn Yard.draw(edit self, draw: Draw) {
   proved require @can_draw(draw)
   proved require if @draws.last() is some(last) { last.day <= draw.day }
-  claim @draws == old @draws + [draw] and @stacks == old @stacks
+  claim @draws == old @draws + [draw] and @began_as(old self)
 
   spec before = @left
   @left[draw.stack] -= draw.bales

@@ -7,20 +7,13 @@ spec fn fed_through(day: Int, done: [Need], herd_id: Int) -> Int {
   if done.any(need => need.is_for(herd_id, day)) { day } else { day - 1 }
 }
 
-// What `leftovers` says that a herd had at the end of a day.
-spec fn noted(leftovers: Map<Int, Leftover>, herd_id: Int, day: Int) -> Remains? {
-  leftover = leftovers.get(herd_id) else return none
-  if leftover.day != day or leftover.pounds == 0 { return none }
-  Remains { stack: leftover.stack, pounds: leftover.pounds }
-}
-
-spec fn has_nothing_after(leftovers: Map<Int, Leftover>, herd_id: Int, day: Int) -> Bool {
-  if leftovers.get(herd_id) is some(leftover) { leftover.day <= day } else { true }
+spec fn has_nothing_after(leftovers: InFeeders, herd_id: Int, day: Int) -> Bool {
+  if leftovers.get(herd_id) is some(leftover) { leftover.day <= day + 1 } else { true }
 }
 
 spec fn is_up_to_date(
   fed: Feeders,
-  leftovers: Map<Int, Leftover>,
+  leftovers: InFeeders,
   shortages: [Shortage],
   day: Int,
   done: [Need],
@@ -38,7 +31,7 @@ spec fn has_draws(fed: Feeders, day: Int, done: [Need]) -> Bool {
     and every draw in fed.draws { draw.day <= fed_through(day, done, draw.need.herd_id) }
 }
 
-spec fn has_leftovers(fed: Feeders, leftovers: Map<Int, Leftover>, day: Int, done: [Need]) -> Bool {
+spec fn has_leftovers(fed: Feeders, leftovers: InFeeders, day: Int, done: [Need]) -> Bool {
   every herd_id: Int {
     through = fed_through(day, done, herd_id)
     has_nothing_after(leftovers, herd_id, through)
@@ -64,8 +57,8 @@ spec fn has_days(fed: Feeders, shortages: [Shortage], day: Int, done: [Need]) ->
 // What one call of `feed_herd` does.
 spec fn is_meal(
   stacks: [Stack],
-  before: Map<Int, Leftover>,
-  after: Map<Int, Leftover>,
+  before: InFeeders,
+  after: InFeeders,
   need: Need,
   day: Int,
   given: [Draw],
@@ -73,7 +66,7 @@ spec fn is_meal(
 ) -> Bool {
   kept = noted(before, need.herd_id, day - 1)
   given.all(draw => draw.need == need and draw.day == day)
-    and lacking == max(need.daily_lb - usable(stacks, kept, need) - pounds_in(stacks, given), 0)
+    and lacking == max(need.daily_lb - usable(kept, need) - pounds_in(stacks, given), 0)
     and (every other: Int {
       other == need.herd_id or after.get(other) == before.get(other)
     })
@@ -85,13 +78,13 @@ spec fn is_meal(
 
 spec fn is_sparing_meal(
   stacks: [Stack],
-  before: Map<Int, Leftover>,
+  before: InFeeders,
   excuses: [Shortage],
   need: Need,
   day: Int,
   given: [Draw],
 ) -> Bool {
-  carried = usable(stacks, noted(before, need.herd_id, day - 1), need)
+  carried = usable(noted(before, need.herd_id, day - 1), need)
   are_all_needed(
     stacks,
     given,
@@ -119,20 +112,16 @@ spec fn is_added(
   }
 }
 
-proof fn starts_up_to_date(
-  fed: Feeders,
-  leftovers: Map<Int, Leftover>,
-  shortages: [Shortage],
-  day: Int,
-) {
-  require fed.draws.is_empty() and leftovers.is_empty() and shortages.is_empty()
+proof fn starts_up_to_date(fed: Feeders, leftovers: InFeeders, shortages: [Shortage], day: Int) {
+  require fed.draws.is_empty() and shortages.is_empty()
+  require identical(leftovers, fed.at_start) and leftovers.all((_, feeder) => feeder.day <= day)
   require fed.needs.all(need => need.first >= day)
   claim is_up_to_date(fed, leftovers, shortages, day, [])
 }
 
 proof fn skips(
   fed: Feeders,
-  leftovers: Map<Int, Leftover>,
+  leftovers: InFeeders,
   shortages: [Shortage],
   day: Int,
   order: [Need],
@@ -145,7 +134,7 @@ proof fn skips(
 
 proof fn ends_day(
   fed: Feeders,
-  leftovers: Map<Int, Leftover>,
+  leftovers: InFeeders,
   shortages: [Shortage],
   day: Int,
   order: [Need],
@@ -155,12 +144,7 @@ proof fn ends_day(
   claim is_up_to_date(fed, leftovers, shortages, day + 1, [])
 }
 
-proof fn ends_complete(
-  fed: Feeders,
-  leftovers: Map<Int, Leftover>,
-  shortages: [Shortage],
-  day: Int,
-) {
+proof fn ends_complete(fed: Feeders, leftovers: InFeeders, shortages: [Shortage], day: Int) {
   require fed.needs.all(need => need.last < day)
   require is_up_to_date(fed, leftovers, shortages, day, [])
   claim is_complete(fed, shortages)
@@ -169,6 +153,7 @@ proof fn ends_complete(
 // `after` has more draws than `before`, and they're all for this need and day.
 spec fn adds_draws(before: Feeders, after: Feeders, need: Need, day: Int) -> Bool {
   after.stacks == before.stacks
+    and identical(after.at_start, before.at_start)
     and after.needs == before.needs
     and before.draws.is_prefix_of(after.draws)
     and after.draws[before.draws.size..].all(draw => draw.need == need and draw.day == day)
@@ -232,8 +217,8 @@ spec fn is_turn_of(needs: [Need], need: Need, day: Int, earlier: [Need], done: [
 proof fn takes_turn(
   before: Feeders,
   after: Feeders,
-  kept: Map<Int, Leftover>,
-  leftovers: Map<Int, Leftover>,
+  kept: InFeeders,
+  leftovers: InFeeders,
   listed: [Shortage],
   shortages: [Shortage],
   day: DayNumber,
@@ -290,8 +275,8 @@ proof fn keeps_draws(
 proof fn keeps_leftovers(
   before: Feeders,
   after: Feeders,
-  kept: Map<Int, Leftover>,
-  leftovers: Map<Int, Leftover>,
+  kept: InFeeders,
+  leftovers: InFeeders,
   need: Need,
   day: Int,
   earlier: [Need],
@@ -403,7 +388,7 @@ proof fn keeps_days(
 proof fn stays_sparing(
   before: Feeders,
   after: Feeders,
-  kept: Map<Int, Leftover>,
+  kept: InFeeders,
   listed: [Shortage],
   excuses: [Shortage],
   day: DayNumber,
