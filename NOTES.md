@@ -2,7 +2,6 @@
 
 ## Open questions
 - **May a bale be put out before a herd has finished the one before, if the plan finds no other way to keep rule 5?** It is, until the owner decides. The herds that get the idle hay then keep their other feedings on the same days, so that rows still open on time, and what's left of the older bale isn't counted on. No other herd gets a bale early, and none gets more in a day than an empty feeder would need. Fewer than 1 in 100 generated farms needed this, and the small ones far less often. A few of them open no row at all, and one put out 136 bales early.
-- **Should today's recorded feedings count toward today?** They don't: a plan takes the feeders to be empty this morning. So after the farmer sells all that's offered and a hand records today's 3 bales, the plan lists those 3 again, and says to buy 3. A second hand could feed the herd twice. The alternative is to work out each feeder from the recorded feedings.
 - **Must buying what a plan asks for make the next plan ask for nothing?** It doesn't always. The next plan starts afresh, and may feed the new hay first, while the farm's own spoils or stays in front of a row. Of 6,900 generated short farms that bought hay of just the quality named, 17% were told to buy over 3 bales more, and 1% over 50. The alternative is to keep bought hay for the herd that it was bought for.
 - **May spare hay be offered if the next plan wouldn't find its way without it?** It isn't, and shows as `unused`. On 17 of 3,100 generated farms with enough hay that was over half of the spare, and on one it was all 419 bales. The alternative is to offer it, and store the feeding order that makes it spare.
 - **How long must a record that's sent twice count once?** An `idempotency-key` lasts a day, so a phone that sends a feeding again the next evening records it twice. The alternative is to keep the key with the entry.
@@ -18,6 +17,8 @@
 8. Only the adviser and I enter tests and needs, only the hands and I record bales, and only I record a sale.
 9. A farm that fills every quota gets its plan in seconds.
 10. In each spell, the bales to buy cover all that the herd lacks, with less than a bale to spare.
+11. A plan never has a hand put out a bale today that the herd doesn't need, after what's counted in its feeder.
+12. A plan never counts on more in a feeder than was really fed, less what the herd has eaten since.
 
 ## Other rules
 - "Today" is the date in Iowa. Nothing can be recorded for a later day, or from before its hay was baled or its stack was made.
@@ -29,7 +30,12 @@
 - An entry that made a stack can only be undone once those that took from that stack have been.
 - A record that goes against the plan, such as a sale of reserved hay or a feeding from a blocked row, is accepted. It says what happened, and the next plan starts from there.
 - Cows are near calving in the months that the adviser marks so. No calving dates are kept.
-- A plan runs from today through the day before the late grass, which is at most 366 days. It takes the feeders to be empty this morning, and every herd to live on grass afterward, even if it's calving.
+- A plan runs from today through the day before the late grass, which is at most 366 days. It takes every herd to live on grass afterward, even if it's calving.
+- A plan starts from what's in each herd's feeder, by the feedings recorded for today and the 30 days before. So do its sale, its purchases and `bales_to_buy_if_unblocked`.
+  - The feeder is empty before those days. A feeding that was undone doesn't count, and one from a stack that's now empty does.
+  - A bale counts for the sound dry matter that it had on the day it was fed, by its cutting's present test and weight. It counts for nothing if it's untested, wholly spoiled, or too poor for the herd's need in that month.
+  - Each day the herd eats its need for that month, or what there is.
+  - What's left of recorded hay is carried overnight, but never more than one bale: the last that counted, by day and then by order of entry. It's taken to be that bale's hay, and is lost if the herd comes to need better. Nothing is carried over a day with no need entered, or a `head` of 0.
 - A herd finishes an opened bale over the next days, unless it comes to need better hay. Herds don't share a bale, and one doesn't weather once it's opened.
 - Hay that suits the fewest needs is fed first, then what's spoiling fastest, and then the poorest. If that leaves a herd short, the plan also tries feeding first the rows that block better hay, and sharing out each quality of hay so that a herd which could eat several leaves the scarce one to a herd which can't. Shares are only used if they help the neediest stage that they affect, and add no more to the hay that's lacking than they save the herds near calving.
 - When hay is short, it goes to herds near calving, then nursing, then growing, and then those on maintenance. Hay that was held for a needier herd, and that it won't eat, goes to the herds that are short in the same order.

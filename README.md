@@ -57,7 +57,9 @@ Every call but `GET /healthz` takes a bearer token. The farmer may do everything
 
 A place is one line of rows, with row 1 in front. Rows that can each be reached go in separate places, or share a row number. TDN is total digestible nutrients, which measures energy.
 
-A plan has `bales_for_sale`, `bales_to_buy` and `bales_reserved_for_calving`. `feedings` is the feeding order, `stacks` says what becomes of each stack, and `to_buy` says what quality is needed by when. If moving rows out of the way would save buying, it has `bales_to_buy_if_unblocked`. If `missing_needs` isn't empty, those months weren't planned for, and nothing is for sale.
+A plan has `bales_for_sale`, `bales_to_buy` and `bales_reserved_for_calving`. `feedings` is the feeding order, `stacks` says what becomes of each stack, and `to_buy` says what quality is needed by when. If moving rows out of the way would save buying, it has `bales_to_buy_if_unblocked`. If `missing_needs` isn't empty, those months weren't planned for, and nothing is for sale. A past month is never listed there.
+
+A plan starts from what's in each herd's feeder, by the feedings recorded for today and the 30 days before. `feedings` and every count cover only the bales that are still to be put out. No more than one recorded bale is carried overnight, so hay that's put out several days ahead counts for less than it is, and a bale that was fed over 30 days ago counts for nothing.
 
 ## What's proved, and what's tested
 The numbers are those of the rules in NOTES.md.

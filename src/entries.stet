@@ -11,6 +11,7 @@ import server/verbs { Verbs }
 import ./access { Farmer, Hand, Reader }
 import ./calendar
 import ./cuttings { Cutting }
+import ./fed_hay { Fed }
 import ./fields { Day, Paging }
 import ./hay { Bales }
 import ./herds { Herd }
@@ -49,6 +50,26 @@ data Entry is Json, Row {
 
 fn list_entries(reader: Reader, paging: Paging) -> Page<Entry> {
   db.page<Entry>(access.entries(reader), "id desc", paging.page())
+}
+
+data FedFromStack is Row { herd_id: Int, day: Date, stack_id: Int, bales: Bales }
+
+// Hands may record each bale by itself, so what a herd had from one stack on one day is added up,
+// and takes the place of the last of its entries.
+pub fn load_feedings(edit tx: Tx, reader: Reader, first: Date, last: Date) -> List<Fed> {
+  found = tx.all<FedFromStack>("""
+    select herd_id, day, from_stack as stack_id, sum(bales) as bales from {access.entries(reader)}
+    where kind = 'fed' and undone_by is null and day between {first} and {last}
+    group by herd_id, day, from_stack
+    order by max(id)
+    """)
+  sources = stacks.load_by_id(edit tx, reader, Set.of(found.map(each => each.stack_id)).keys())
+  found.map(each => Fed {
+    herd_id: each.herd_id,
+    day: each.day.day_number(),
+    bales: each.bales,
+    from: sources.get(each.stack_id) else panic("a stack's row is never deleted"),
+  })
 }
 
 type SomeBales = Int where 1 <= it <= hay.max_bales

@@ -6,6 +6,8 @@ import server/http
 import server/verbs { Verbs }
 import ./access { Reader }
 import ./calendar
+import ./entries
+import ./fed_hay
 import ./herds { Herd, MonthlyNeed }
 import ./market { BoughtPounds }
 import ./report { Plan }
@@ -31,16 +33,22 @@ fn show_plan(reader: Reader, request: http.Request, asked: Question) -> Plan {
   error.check(1 <= days <= max_days, "the late grass has to come 1 to {max_days} days from today")
   last = today.plus_days(days - 1) else panic("it isn't the year 9999")
 
-  (in_store, on_farm, entered) = db.snapshot(tx => {
+  fed_from = fed_hay.first_day(today)
+  (in_store, on_farm, entered, fed) = db.snapshot(tx => {
     on_farm = tx.all<Herd>("select id, name from {access.herds(reader)} order by id")
     entered = tx.all<MonthlyNeed>("""
       select * from {access.needs(reader)}
       where herd_id = any({on_farm.map(herd => herd.id.value)})
-        and month between {today.year_month()} and {last.year_month()}
+        and month between {fed_from.year_month()} and {last.year_month()}
       """)
-    (stacks.load(edit tx, reader), on_farm, entered)
+    fed = entries.load_feedings(edit tx, reader, fed_from, today)
+    (stacks.load(edit tx, reader), on_farm, entered, fed)
   })
 
-  season = Season(today, last, on_farm.map(herd => herd.id.value), entered)
-  request.compute(() => report.plan(in_store, Map(), on_farm, season, asked.bought_dry_matter_lb))
+  herd_ids = on_farm.map(herd => herd.id.value)
+  season = Season(today, last, herd_ids, entered)
+  request.compute(() => {
+    in_feeders = fed_hay.in_feeders(today, herd_ids, entered, fed)
+    report.plan(in_store, in_feeders, on_farm, season, asked.bought_dry_matter_lb)
+  })
 }

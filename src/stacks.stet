@@ -6,7 +6,7 @@ import time { Date }
 import server/db { Tx }
 import server/http
 import server/verbs { Verbs }
-import ./access { Reader }
+import ./access { Reader, Stacks }
 import ./calendar
 import ./hay { Bales, Spot, Stack }
 import ./nutrition { Analysis, Nourishment, Quality }
@@ -39,23 +39,32 @@ data Joined is Row { id: Int, stored: Stored, cutting: Text, place: Text, bale_l
 data Tested is Row { cutting_id: Int, analysis: Analysis }
 
 // Of two tests with the same day's sample, the later entry counts.
-fn latest_analyses(edit tx: Tx, reader: Reader) -> Map<Int, Analysis> {
+fn latest_analyses(edit tx: Tx, reader: Reader, stacks: sql.Rows<Stacks>) -> Map<Int, Analysis> {
   latest = tx.all<Tested>("""
     select distinct on (cutting_id) * from {access.feed_tests(reader)}
-    where cutting_id in (select stack.cutting_id from {access.stacks(reader)} where stack.bales > 0)
+    where cutting_id in (select stack.cutting_id from {stacks})
     order by cutting_id, sampled_on desc, id desc
     """)
   Map.of(latest, each => (each.cutting_id, each.analysis))
 }
 
 pub fn load(edit tx: Tx, reader: Reader) -> List<Named> {
-  analyses = latest_analyses(edit tx, reader)
+  load_from(edit tx, reader, access.stacks(reader).where("bales > 0"))
+}
+
+// It takes in those that are now empty.
+pub fn load_by_id(edit tx: Tx, reader: Reader, ids: [Int]) -> Map<Int, Stack> {
+  found = load_from(edit tx, reader, access.stacks(reader).where("id = any({ids})"))
+  Map.of(found, each => (each.stack.id, each.stack))
+}
+
+fn load_from(edit tx: Tx, reader: Reader, stacks: sql.Rows<Stacks>) -> List<Named> {
+  analyses = latest_analyses(edit tx, reader, stacks)
   found = tx.all<Joined>("""
     select stack.*, cutting.name as cutting, place.name as place, cutting.bale_lb
-    from {access.stacks(reader)}
+    from {stacks}
     join {access.cuttings(reader)} on cutting.id = stack.cutting_id
     join {access.places(reader)} on place.id = stack.place_id
-    where stack.bales > 0
     order by stack.place_id, stack.row_number, stack.id
     """)
 
