@@ -5,6 +5,7 @@ import ./feeding { Schedule, feeders_of, goes_short }
 import ./hay { InFeeders, Need, Stack, never_overlap }
 import ./idle_hay
 import ./nutrition { Quality }
+import ./promises { Promises }
 import ./rationing { Rationed }
 import ./reserves { Reserves }
 import ./shares { Lot, Shares }
@@ -65,6 +66,8 @@ fn is_worth_more(shared: Schedule, plain: Schedule) -> Bool {
 
 // Shares out the hay that a schedule could reach, as it weighed when it was fed or at the end.
 fn share_by_quality(schedule: Schedule, preferred: [Size]) -> Shares {
+  proved require never_overlap(schedule.needs)
+
   yard = schedule.yard
   last = schedule.needs.map(need => need.last).max() else return Shares()
   var pounds: List<Pounds> =
@@ -80,9 +83,10 @@ fn share_by_quality(schedule: Schedule, preferred: [Size]) -> Shares {
   }
 
   heaviest_bale = yard.stacks.map(stack => Pounds(stack.bale_lb)).max() else 0
+  no_stacks = Yard([], yard.in_feeders)
   trading.share_out(
     lots.map((quality, lb) => Lot { quality, pounds: lb }),
-    schedule.needs,
+    feeding.schedule(no_stacks, schedule.needs, [], Reserves(0), Promises(0)).shortages,
     heaviest_bale,
   )
 }

@@ -1,5 +1,6 @@
+import random
 import ./farms { Farm, random_farm }
-import ./hay { Spot }
+import ./hay { Feeder, Spot }
 import ./nutrition { Stage }
 import ./samples { fair, good, need, poor, stack }
 import ./weathering { Exposure }
@@ -73,9 +74,21 @@ fn least_lacking(stacks: [Stack], needs: [Need]) -> Balance {
 }
 
 // The herds near calving lack no more than they must, and nor do they and the next stage together.
-fn expect_no_needless_hunger(seed: u64) {
-  (stacks, needs) = without_waste(random_farm(seed))
-  shortages = best_schedule(stacks, Map(), needs).shortages
+// Each herd that eats today may have had up to `most_days_fed` days' hay already.
+fn expect_no_needless_hunger(seed: u64, most_days_fed: Size = 0) {
+  (stacks, whole_needs) = without_waste(random_farm(seed))
+  var rng = random.new(~seed), in_feeders = InFeeders(), needs = copy whole_needs
+  for edit need in needs {
+    if need.first > 0 { continue }
+    need.first = rng.below(most_days_fed + 1)
+    in_feeders[need.herd_id] = Feeder {
+      day: 0,
+      quality: need.least,
+      pounds: need.daily_lb * need.first,
+    }
+  }
+
+  shortages = best_schedule(stacks, in_feeders, whole_needs).shortages
   for stage in Stage.all {
     lacking = shortages.filter(each => not each.need.stage.is_below(stage)).sum(each => each.pounds)
     expect lacking == least_lacking(stacks, needs.filter(each => not each.stage.is_below(stage)))
@@ -89,4 +102,9 @@ test "no herd goes short for want of giving each quality of hay to the right her
 test "nor does any on the first few thousand farms" {
   set_time_limit(120s)
   for seed in 0..3_000 { expect_no_needless_hunger(u64(seed)) }
+}
+
+test "nor does any because hay was shared out to a herd that has it in its feeder already" {
+  set_time_limit(120s)
+  for seed in 0..3_000 { expect_no_needless_hunger(u64(seed), most_days_fed: 5) }
 }

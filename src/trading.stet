@@ -1,6 +1,7 @@
 // Shares out the hay by its quality alone. One hay can be richer in energy and another in protein,
 // and then no one order of the stacks keeps a herd that could eat either off the one that another
 // herd depends on. So a need that lacks hay has others trade theirs, for as long as that frees any.
+import ./feeding { Shortage }
 import ./hay { Need }
 import ./shares { Lot, Shares }
 import ./weights { Pounds }
@@ -18,24 +19,22 @@ data Trade { need: Size, takes: Size, gives_up: Size? }
 
 // The neediest go first, and each gets all that it can without leaving an earlier one with less.
 // Then each gets a `margin` more if there's any, since its last bale is seldom eaten to the end.
-pub fn share_out(lots: [Lot], needs: [Need], margin: Pounds) -> Shares {
-  neediest_first = needs.sorted_by(need => -Int(need.stage))
+// `wanted` has what each need would lack if it were given nothing.
+pub fn share_out(lots: [Lot], wanted: [Shortage], margin: Pounds) -> Shares {
+  neediest_first = wanted.sorted_by(each => -Int(each.need.stage))
   var trading = Trading {
-    needs: neediest_first,
+    needs: neediest_first.map(each => each.need),
     spare: copy lots,
     taken: List.filled(lots.size, Map<Size, Pounds>()),
     is_dead_end: List.filled(lots.size, false),
   }
 
-  for at, need in neediest_first {
-    trading.give(at, need.daily_lb * (need.last - need.first + 1))
-  }
-
-  for at in 0..needs.size { trading.give(at, margin) }
+  for at, each in neediest_first { trading.give(at, each.pounds) }
+  for at in 0..wanted.size { trading.give(at, margin) }
 
   var shares = Shares()
   for lot, takers in trading.taken {
-    shares.divide(lots[lot], takers.map((at, pounds) => (neediest_first[at], pounds)))
+    shares.divide(lots[lot], takers.map((at, pounds) => (trading.needs[at], pounds)))
   }
 
   shares
