@@ -20,7 +20,8 @@ spec fn is_up_to_date(
 ) -> Bool {
   opaque
 
-  has_draws(fed, day, done)
+  fed.at_start.all((_, feeder) => feeder.day <= day)
+    and has_draws(fed, day, done)
     and has_leftovers(fed, leftovers, day, done)
     and has_pounds(fed, shortages, day, done)
     and has_days(fed, shortages, day, done)
