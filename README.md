@@ -66,11 +66,15 @@ The numbers are those of the rules in NOTES.md.
 
 **Proved of a plan,** for any stacks and needs. The proofs start from the records once they've been read, and end at the reply's fields, before it's written as JSON. They don't show that a plan is finished.
 - It feeds whole bales that are there, in the order of their days, and never from a row with hay still in front of it. The hay is tested, and as good as the herd needs (2, 3).
-- On each day of each need, the herd has enough, or what it lacks is in `to_buy`, at the right quality and with a `needed_by` that's no later. That's just the bales that it lacks, rounded up for each spell in which it needs that quality (4, 10). src/feeders.stet defines what a herd has on a day, from the feedings alone.
+- On each day of each need, the herd has enough, or what it lacks is in `to_buy`, at the right quality and with a `needed_by` that's no later. That's just the bales that it lacks, rounded up for each spell in which it needs that quality (4, 10). src/feeders.stet defines what a herd has on a day, from just the plan's feedings and what its feeder starts with.
+- No herd is given a bale today that it doesn't need after what's counted in its feeder, even in the last resort (11).
 - Each month of each herd is planned as it was entered, or is in `missing_needs` because it wasn't entered. Listing a plan's months, and their first and last days, is left to the standard library, and is only tested here.
 - Nothing is for sale if any herd is hungry on any day, or a month is missing (1). No bale is both fed and sold, and whatever is in front of a bale for sale is fed or sold too.
 - Each stack's counts add up to its bales, `for_calving` is what's fed from it to herds near calving, and the three totals are the sums of their lines. `sell_from` is the day of the last feeding from a row in front, or today if there's none.
 - No bale is put out before it's needed, except in the last resort at the top of NOTES.md. Then it only goes to a herd that rationing had left short on an earlier day, and no herd gets more in a day than an empty feeder would need. On how many days that happens isn't proved.
+
+**Proved of the feeders that a plan starts from** (12):
+- No more is counted in one than the herd was recorded as fed since some day, less what it has needed since then. That no less is counted than NOTES.md says, and that poor hay is left out, is only tested. So is handing those feeders to the plan.
 
 **Proved of weathering** (6):
 - Hay loses what NOTES.md says under each cover, and the pounds that a plan counts in a bale are never more than it has, or as much as 0.001 lb less. A stack's dry matter is right to the pound.

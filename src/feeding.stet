@@ -97,6 +97,35 @@ spec fn is_excused(excuses: [Shortage], need: Need, day: Int) -> Bool {
   }
 }
 
+// On `today`, no herd is given a bale that it doesn't need after what it starts with. Not even the
+// last resort may do that.
+pub spec fn is_sparing_at_first(fed: Feeders, today: Int) -> Bool {
+  every need in fed.needs {
+    if need.first == today <= need.last {
+      in_feeder = usable(noted(fed.at_start, need.herd_id, today - 1), need)
+      are_all_needed(fed.stacks, fed.given(need.herd_id, today), need.daily_lb - in_feeder)
+    }
+  }
+}
+
+pub proof fn spares_the_first_day(schedule: Schedule, today: DayNumber) {
+  require schedule.needs.all(need => need.first >= today)
+  require schedule.excuses.all(shortage => shortage.first >= today)
+  claim is_sparing_at_first(feeders_of(schedule.yard, schedule.needs), today)
+
+  spec fed = feeders_of(schedule.yard, schedule.needs)
+  prove every need in fed.needs { not is_excused(schedule.excuses, need, today) }
+  prove every need in fed.needs {
+    fed.at_dusk(need.herd_id, today - 1) == noted(fed.at_start, need.herd_id, today - 1)
+  }
+}
+
+pub proof fn shortages_begin_with_needs(schedule: Schedule) {
+  claim schedule.shortages.all(
+    each => schedule.needs.has(each.need) and each.first >= each.need.first
+  )
+}
+
 // For each stage from the neediest down, so that a comparison puts the neediest first.
 pub fn Schedule.pounds_short(self) -> List<Balance> {
   Stage.all.reversed().map(stage => {

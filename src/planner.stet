@@ -32,6 +32,7 @@ pub fn best_schedule(stacks: [Stack], in_feeders: InFeeders, needs: [Need]) -> S
   claim idle_hay.leaves_none(result)
   claim result.excuses.is_empty()
     or result.excuses == ration_in_best_order(Yard(stacks, in_feeders), needs).schedule.shortages
+  claim result.excuses.all(each => needs.has(each.need) and each.first >= each.need.first)
 
   // Neither idle hay nor shares leave the neediest stage that they affect lacking more.
   claim result.pounds_short()
@@ -48,6 +49,7 @@ pub fn best_schedule(stacks: [Stack], in_feeders: InFeeders, needs: [Need]) -> S
 
   start = Yard(stacks, in_feeders)
   rationed = ration_in_best_order(start, needs)
+  proof feeding.shortages_begin_with_needs(rationed.schedule)
   plain = idle_hay.feed_out(start, needs, rationed)
   if plain.shortages.is_empty() { return plain }
 

@@ -144,6 +144,13 @@ pub fn plan(
     bought_lb,
   )
   claim every at, bales in market.for_sale(planned, season) { result.stacks[at].for_sale == bales }
+  claim identical(planned.yard.in_feeders, in_feeders)
+  claim feeding.is_sparing_at_first(
+    feeders_of(planned.yard, season.needs),
+    season.first.day_number(),
+  ) by {
+    feeding.spares_the_first_day(planned, season.first.day_number())
+  }
 
   // If anything is for sale, the feedings leave no herd hungry on any day, and no month is left
   // out.

@@ -10,7 +10,7 @@ pub data Gap is Json { herd_id: Int, month: YearMonth }
 
 // `gaps` are the months for which a herd has nothing entered.
 pub data Season { first: Date, last: Date, needs: List<Need>, gaps: List<Gap> }
-  where hay.are_apart(@needs)
+  where hay.are_apart(@needs) and @needs.all(need => need.first >= @first.day_number())
 
 // A herd's month is listed as missing, or was entered with no head, or has a need that's as
 // entered.
