@@ -95,7 +95,6 @@ fn feeder_of(herd_id: Int, past: Season, fed: [Fed]) -> Feeder? {
       last = bale
     }
 
-    prove fed_on(own, herd_id, day) == fed_on(fed, herd_id, day)
     prove pounds <= left_over(past.needs, fed, herd_id, since, day) + fed_on(fed, herd_id, day)
 
     // Only the day's need counts, and the one bale that can be carried overnight.

@@ -173,6 +173,8 @@ pub fn schedule(
 
     // The leftovers and the shortages are right for every earlier day.
     invariant is_up_to_date(feeders_of(yard, needs), leftovers, shortages, day, [])
+
+    // No bale has gone out before it was needed.
     invariant is_sparing(feeders_of(yard, needs), promised.excuses)
 
     for at, need in neediest_first {
