@@ -1,4 +1,5 @@
 """Fills a running server with a farm that's as large as the quotas allow, and keeps a copy."""
+import collections
 import datetime
 import http.client
 import json
@@ -16,6 +17,7 @@ class Farm:
         self.connection = http.client.HTTPConnection("127.0.0.1", port, timeout=120)
         self.rng = rng
         self.covers, self.cuttings, self.stacks, self.needs = {}, {}, {}, {}
+        self.fed = collections.defaultdict(list)
 
     def send(self, method, path, body=None):
         headers = {"authorization": f"Bearer {TOKEN}", "content-type": "application/json"}
@@ -76,3 +78,14 @@ class Farm:
                         "min_tdn_percent": rng.randint(48, 60), "min_protein_percent": rng.randint(7, 12)}
                 self.call("PUT", f"/herds/{herd}/needs/{year}-{month + 1:02}", need)
                 self.needs[herd, year, month + 1] = need
+
+    def feed_for_a_month(self):
+        """Records a feeding for each herd on each of the last 32 days, and empties no stack."""
+        today_in_iowa = datetime.date.fromisoformat(self.call("GET", "/stacks")["day"])
+        for herd in range(1, 51):
+            for day in (str(today_in_iowa - datetime.timedelta(days=n)) for n in range(32)):
+                stack_id = self.rng.choice([n for n, stack in self.stacks.items() if stack["bales"] > 3])
+                bales = self.rng.randint(1, 3)
+                self.call("POST", f"/stacks/{stack_id}/feed", {"herd_id": herd, "bales": bales, "day": day})
+                self.stacks[stack_id]["bales"] -= bales
+                self.fed[herd, day].append({"stack_id": stack_id, "bales": bales})

@@ -86,21 +86,32 @@ def check_purchases(found):
     assert days >= 364
     for herd in range(1, 51):
         in_feeder, stack, quality, left_of_bought = 0, None, None, 0
-        for day in (first + datetime.timedelta(days=n) for n in range(days)):
-            need = farm.needs[herd, day.year, day.month]
+        for day in (first + datetime.timedelta(days=n) for n in range(-30, days)):
+            need = farm.needs.get((herd, day.year, day.month))
+            if not need:
+                assert day < first
+                continue
             if quality != (need["min_tdn_percent"], need["min_protein_percent"]):
                 quality, left_of_bought = (need["min_tdn_percent"], need["min_protein_percent"]), 0
             if stack and not is_good_enough(stack, need):
                 in_feeder = 0
             newest = in_feeder
+            for recorded in farm.fed[herd, str(day)]:
+                if is_good_enough(farm.stacks[recorded["stack_id"]], need):
+                    stack = farm.stacks[recorded["stack_id"]]
+                    newest = sound_pounds(stack, day)
+                    in_feeder += recorded["bales"] * newest
+
             for feeding in given[herd, str(day)]:
                 stack = farm.stacks[feeding["stack_id"]]
                 assert is_good_enough(stack, need), feeding
                 newest = feeding["bales"] * sound_pounds(stack, day)
                 in_feeder += newest
+                if day == first:
+                    assert in_feeder - sound_pounds(stack, day) < need["head"] * 28_500, feeding
 
             spare = in_feeder - need["head"] * 28_500
-            if spare < 0:
+            if spare < 0 and day >= first:
                 bales = (-spare - left_of_bought + 999_999) // 1_000_000
                 opened[(herd, *quality)] += bales
                 left_of_bought += bales * 1_000_000 + spare
@@ -128,6 +139,12 @@ try:
     for head in [85, 120, 100_000]:
         farm.set_needs(head)
         assert plan()["bales_to_buy"] > 0
+
+    farm.feed_for_a_month()
+    farm.set_needs(head=30)
+    assert plan()["bales_for_sale"] > 0
+    farm.set_needs(head=85)
+    assert plan()["bales_to_buy"] > 0
 finally:
     server.terminate()
     server.wait()
