@@ -1,10 +1,7 @@
 # Notes
 
 ## Open questions
-- **May a bale be put out before a herd has finished the one before, if the plan finds no other way to keep rule 5?** It is, until the owner decides. The herds that get the idle hay then keep their other feedings on the same days, so that rows still open on time, and what's left of the older bale isn't counted on. No other herd gets a bale early, and none gets more in a day than an empty feeder would need. Fewer than 1 in 100 generated farms needed this, and the small ones far less often. A few of them open no row at all, and one put out 136 bales early.
-- **Must buying what a plan asks for make the next plan ask for nothing?** It doesn't always. The next plan starts afresh, and may feed the new hay first, while the farm's own spoils or stays in front of a row. Of 6,900 generated short farms that bought hay of just the quality named, 17% were told to buy over 3 bales more, and 1% over 50. The alternative is to keep bought hay for the herd that it was bought for.
-- **May spare hay be offered if the next plan wouldn't find its way without it?** It isn't, and shows as `unused`. On 17 of 3,100 generated farms with enough hay that was over half of the spare, and on one it was all 419 bales. The alternative is to offer it, and store the feeding order that makes it spare.
-- **How long must a record that's sent twice count once?** An `idempotency-key` lasts a day, so a phone that sends a feeding again the next evening records it twice. The alternative is to keep the key with the entry.
+There are none.
 
 ## Rules that must always hold
 1. Hay that my cows near calving need is never declared for sale, and they never go short because another herd got it.
@@ -13,7 +10,7 @@
 4. Every herd gets enough hay that's good enough every day until the grass comes, or the plan tells me what to buy.
 5. I'm never told to buy hay for a day on which that herd could have had a bale that the plan leaves unused. A herd goes short on a day only if every stack that suits it, and that nothing blocks that morning, is fed out by the end of the plan. The same goes for `bales_to_buy_if_unblocked`.
 6. Moving a bale under cover slows its losses, and never gives back what it has lost.
-7. The count of each stack agrees with what was recorded, even when two hands record at once or one sends a record twice.
+7. The count of each stack agrees with what was recorded, even when two hands record at once or one sends a record twice within a day, with the same `idempotency-key`. A key lasts a day, so a record that's sent again after that counts twice.
 8. Only the adviser and I enter tests and needs, only the hands and I record bales, and only I record a sale.
 9. A farm that fills every quota gets its plan in seconds.
 10. In each spell, the bales to buy cover all that the herd lacks, with less than a bale to spare.
@@ -37,9 +34,12 @@
   - Each day the herd eats its need for that month, or what there is.
   - What's left of recorded hay is carried overnight, but never more than one bale: the last that counted, by day and then by order of entry. It's taken to be that bale's hay, and is lost if the herd comes to need better. Nothing is carried over a day with no need entered, or a `head` of 0.
 - A herd finishes an opened bale over the next days, unless it comes to need better hay. Herds don't share a bale, and one doesn't weather once it's opened.
+- As the last resort, a bale may go out before a herd has finished the one before, since rule 5 comes first. That's never today. The herds that get the idle hay then keep their other feedings on the same days, so that rows still open on time, and what's left of the older bale isn't counted on. No other herd gets a bale early, and none gets more in a day than an empty feeder would need.
 - Hay that suits the fewest needs is fed first, then what's spoiling fastest, and then the poorest. If that leaves a herd short, the plan also tries feeding first the rows that block better hay, and sharing out each quality of hay so that a herd which could eat several leaves the scarce one to a herd which can't. Shares are only used if they help the neediest stage that they affect, and add no more to the hay that's lacking than they save the herds near calving.
 - When hay is short, it goes to herds near calving, then nursing, then growing, and then those on maintenance. Hay that was held for a needier herd, and that it won't eat, goes to the herds that are short in the same order.
 - Nothing is for sale while any herd goes short, not even hay that's too poor for that herd.
+- Spare hay isn't offered if the next plan wouldn't find its way without it. It shows as `unused`.
+- After a purchase, the next plan may ask for more. It doesn't keep the new hay for the herd that it was bought for, and may feed it first, while the farm's own spoils or stays in front of a row.
 - A plan never moves bales. Reserved hay in a front row blocks the rows behind it, even if another herd has to have hay bought for it.
 - A month in which a herd needs no hay is entered with a `head` of 0.
 - Bales to buy are rounded up for each spell, which is an unbroken run of days on which a herd needs hay of just the same quality, whatever its stage or number of head. `to_buy` has one line for each herd and quality, with the sum of its spells' bales. They aren't weathered.

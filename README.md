@@ -1,6 +1,6 @@
 # Hay to Last the Winter
 
-An HTTP service on Postgres that tracks a farm's hay by cutting and place, and allows for weathering. It plans which bales to feed each herd on each day until the grass comes, and says how many can be sold, or must be bought, if the grass is late. NOTES.md has the rules that it goes by, and the questions that are still open.
+An HTTP service on Postgres that tracks a farm's hay by cutting and place, and allows for weathering. It plans which bales to feed each herd on each day until the grass comes, and says how many can be sold, or must be bought, if the grass is late. NOTES.md has the rules that it goes by.
 
 ## Running it
 Postgres 14 or later has to be installed.
@@ -59,19 +59,26 @@ A place is one line of rows, with row 1 in front. Rows that can each be reached 
 
 A plan has `bales_for_sale`, `bales_to_buy` and `bales_reserved_for_calving`. `feedings` is the feeding order, `stacks` says what becomes of each stack, and `to_buy` says what quality is needed by when. If moving rows out of the way would save buying, it has `bales_to_buy_if_unblocked`. If `missing_needs` isn't empty, those months weren't planned for, and nothing is for sale. A past month is never listed there.
 
-A plan starts from what's in each herd's feeder, by the feedings recorded for today and the 30 days before. `feedings` and every count cover only the bales that are still to be put out. No more than one recorded bale is carried overnight, so hay that's put out several days ahead counts for less than it is, and a bale that was fed over 30 days ago counts for nothing.
+A plan starts from what's in each herd's feeder, by the feedings recorded for today and the 30 days before. `feedings` and every count cover only the bales that are still to be put out.
+
+## Limits
+- **Hay that's put out several days ahead counts for less than it is,** since no more than one recorded bale is carried overnight. A bale that was fed over 30 days ago counts for nothing.
+- **A bale may go out early,** as the last resort, if the plan finds no other way to feed hay that would stand idle beside a hungry herd. Fewer than 1 in 100 generated farms needed this, and one put out 136 bales early.
+- **After a purchase, the next plan may ask for more.** The feeding order comes from rules of thumb, so `bales_to_buy` isn't always the least possible either. Of 6,900 generated short farms that bought hay of just the quality named, 17% were told to buy over 3 bales more, and 1% over 50.
+- **Spare hay isn't offered if the next plan wouldn't find its way without it.** It shows as `unused`. On 17 of 3,100 generated farms with enough hay that was over half of the spare, and on one it was all 419 bales.
+- **An `idempotency-key` lasts a day,** so a phone that sends a feeding again the next evening records it twice.
 
 ## What's proved, and what's tested
 The numbers are those of the rules in NOTES.md.
 
-**Proved of a plan,** for any stacks and needs. The proofs start from the records once they've been read, and end at the reply's fields, before it's written as JSON. They don't show that a plan is finished.
+**Proved of a plan,** for any stacks, needs and feeders. The proofs start from the records once they've been read, and end at the reply's fields, before it's written as JSON. They don't show that a plan is finished.
 - It feeds whole bales that are there, in the order of their days, and never from a row with hay still in front of it. The hay is tested, and as good as the herd needs (2, 3).
 - On each day of each need, the herd has enough, or what it lacks is in `to_buy`, at the right quality and with a `needed_by` that's no later. That's just the bales that it lacks, rounded up for each spell in which it needs that quality (4, 10). src/feeders.stet defines what a herd has on a day, from just the plan's feedings and what its feeder starts with.
 - No herd is given a bale today that it doesn't need after what's counted in its feeder, even in the last resort (11).
 - Each month of each herd is planned as it was entered, or is in `missing_needs` because it wasn't entered. Listing a plan's months, and their first and last days, is left to the standard library, and is only tested here.
 - Nothing is for sale if any herd is hungry on any day, or a month is missing (1). No bale is both fed and sold, and whatever is in front of a bale for sale is fed or sold too.
 - Each stack's counts add up to its bales, `for_calving` is what's fed from it to herds near calving, and the three totals are the sums of their lines. `sell_from` is the day of the last feeding from a row in front, or today if there's none.
-- No bale is put out before it's needed, except in the last resort at the top of NOTES.md. Then it only goes to a herd that rationing had left short on an earlier day, and no herd gets more in a day than an empty feeder would need. On how many days that happens isn't proved.
+- No bale is put out before it's needed, except in the last resort, which is under Limits below. Then it only goes to a herd that rationing had left short on an earlier day, and no herd gets more in a day than an empty feeder would need. On how many days that happens isn't proved.
 
 **Proved of the feeders that a plan starts from** (12):
 - No more is counted in one than the herd was recorded as fed since some day, less what it has needed since then. That no less is counted than NOTES.md says, and that poor hay is left out, is only tested. So is handing those feeders to the plan.
@@ -96,9 +103,7 @@ The numbers are those of the rules in NOTES.md.
 - Reading the records from the database, the date in Iowa, a new stack's cover, the TDN and protein in `GET /stacks`, and the JSON.
 - Roles (8), tokens, hands who record at once, retries and crashes (7).
 
-The tests follow whole plans on paper, with separate arithmetic: 3,000 small farms, 500 that have up to 60 stacks and a year of monthly records, and one that fills every quota, through the built server.
-
-The feeding order comes from rules of thumb, so `bales_to_buy` isn't always the least possible, and the next plan may ask for more once that's bought. NOTES.md's open questions say when.
+The tests follow whole plans on paper, with separate arithmetic: 3,000 small farms, 500 that have up to 60 stacks and a year of monthly records, and one that fills every quota, through the built server. Of the small farms, 2,000 are followed again with hay in their feeders, and the largest again after a month of feedings. Random records of feedings are also sent to the server, and each feeder is worked out on paper.
 
 ## How long a plan takes
 Rationing is proved to run the days at most 140 times (9). But a plan may ration many times, to give out idle hay or to trim a sale, so its whole time is only measured. A request that takes over 30 seconds gets 504 and no plan. These are from one machine:
