@@ -125,7 +125,7 @@ spec fn are_the_purchases(to_buy: [ToBuy], bought: [Purchase], bought_lb: Bought
     }
 }
 
-fn ToBuy.is_for(self, purchase: Purchase) -> Bool {
+spec fn ToBuy.is_for(self, purchase: Purchase) -> Bool {
   @herd_id == purchase.herd_id and @at_least == purchase.least
 }
 
@@ -196,7 +196,9 @@ fn list_to_buy(on_farm: [Herd], bought: [Purchase], bought_lb: BoughtPounds) -> 
     invariant are_the_purchases(lines, bought[..done], bought_lb)
 
     (bales, needed_by) = (purchase.bales(bought_lb), Date.from_day_number(purchase.needed_by))
-    match lines.find_where(line => line.is_for(purchase)) {
+    match lines.find_where(
+      line => line.herd_id == purchase.herd_id and line.at_least == purchase.least
+    ) {
       some(at) => {
         lines[at].bales += bales
         if purchase.needed_by < lines[at].needed_by.day_number() { lines[at].needed_by = needed_by }
