@@ -110,7 +110,9 @@ Rationing is proved to run the days at most 140 times (9). But a plan may ration
 
 | Farms | Build | Median | Slowest |
 |-|-|-|-|
-| 150 that fill every quota, planned for a year (`slow/plan_times.py --release`) | release | 1.7 s | 5.3 s |
-| The same (`slow/plan_times.py`) | `stet run` | 5.5 s | 27.5 s |
+| 150 that fill every quota, planned for a year (`slow/plan_times.py --release`) | release | 1.9 s | 8.2 s |
+| The same (`slow/plan_times.py`) | `stet run` | 5.4 s | 26.5 s |
+
+Those times vary by half from one run to the next. One of those farms sometimes gets 504 under `stet run`, so use a release for a farm of that size.
 
 Of about 5,000 more varied farms of that size, on optimized code, the slowest took 4.5 s. Of 100,000 with up to 60 stacks, 10 herds and 200 days, it took 0.25 s.
