@@ -12,10 +12,13 @@ There are none.
 6. Moving a bale under cover slows its losses, and never gives back what it has lost.
 7. The count of each stack agrees with what was recorded, even when two hands record at once or one sends a record twice within a day, with the same `idempotency-key`. A key lasts a day, so a record that's sent again after that counts twice.
 8. Only the adviser and I enter tests and needs, only the hands and I record bales, and only I record a sale.
-9. A farm that fills every quota gets its plan in seconds.
+9. A farm that fills every quota gets its plan in seconds, and its list of moves too.
 10. In each spell, the bales to buy cover all that the herd lacks, with less than a bale to spare.
 11. A plan never has a hand put out a bale today that the herd doesn't need, after what's counted in its feeder.
 12. A plan never counts on more in a feeder than was really fed, less what the herd has eaten since.
+13. If the hands record a list of moves today, in its order, and nothing else changes, `GET /plan` with the same question gives exactly the figures that I was promised.
+14. A list of moves never sends a hand to a row that still has hay in front of it at that point, and never blocks any hay.
+15. Following a list of moves never has me buy more, and never leaves my cows near calving lacking more.
 
 ## Other rules
 - "Today" is the date in Iowa. Nothing can be recorded for a later day, or from before its hay was baled or its stack was made.
@@ -41,6 +44,12 @@ There are none.
 - Spare hay isn't offered if the next plan wouldn't find its way without it. It shows as `unused`.
 - After a purchase, the next plan may ask for more. It doesn't keep the new hay for the herd that it was bought for, and may feed it first, while the farm's own spoils or stays in front of a row.
 - A plan never moves bales. Reserved hay in a front row blocks the rows behind it, even if another herd has to have hay bought for it.
+- A list of moves clears front rows, in any number of places. A row is only cleared if every row in front of it is, and hay stays in a row behind it. Every stack in a cleared row is moved whole, even if it's untested or wholly spoiled.
+  - The moves are made today, to row 1 of `to_place_id`, under that place's cover. They're in the order of place id, then row, then stack id. The plan after them starts from the same feeders, and keeps every rule of a plan.
+  - A list is allowed if it moves no more than `max_bales`, and the plan after it leaves the herds near calving lacking no more pounds, in all, than today's does. The empty list is always allowed.
+  - A list costs the bales that it moves, plus `moves_per_bale` for each bale to buy after it. The best is the allowed one that costs least, then the one that moves fewer bales, and then the one with the lower stack id at the first line where they differ.
+  - With up to 12 stacks that have hay in them, I get the best list. On a larger farm I get an allowed one that's empty or costs less than moving nothing.
+  - A `max_bales` that's sent with no value is a bad value, and doesn't mean that there's no limit.
 - A month in which a herd needs no hay is entered with a `head` of 0.
 - Bales to buy are rounded up for each spell, which is an unbroken run of days on which a herd needs hay of just the same quality, whatever its stage or number of head. `to_buy` has one line for each herd and quality, with the sum of its spells' bales. They aren't weathered.
 - A farm can have 50 herds, and 1,000 stacks with hay in them. A stack has at most 100,000 bales.
