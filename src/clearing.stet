@@ -1,0 +1,71 @@
+// The lists of moves that a farm could make, and the stacks that each would leave. A list is known
+// by its `fronts`, which are the rows that it brings to the front, in the order of their places.
+import time { DayNumber }
+import ./hay { Spot, Stack }
+import ./weathering { Cover }
+
+pub type Fronts = List<Spot>
+
+// Bales are set down in row 1 of a place, under its cover.
+pub data Destination { place_id: Int, cover: Cover }
+
+pub fn Destination.spot(self) -> Spot { Spot { place_id: @place_id, row: 1 } }
+
+pub fn Destination.would_block(self, stacks: [Stack]) -> Bool {
+  stacks.any(stack => @spot().is_in_front_of(stack.spot))
+}
+
+// The order in which the records are read, and in which a list is carried out.
+fn order_of(stack: Stack) -> (Int, Int, Int) { (stack.spot.place_id, stack.spot.row, stack.id) }
+
+// The rows that a list could bring to the front, from the front of each place to its back.
+pub fn blocked_rows(stacks: [Stack]) -> List<Spot> {
+  blocked = stacks.filter(stack => stack.is_blocked_among(stacks))
+  var rows = blocked.sorted_by(stack => order_of(stack)).map(stack => stack.spot)
+  rows.dedup()
+  rows
+}
+
+// The shortest come first, beginning with the empty one.
+pub fn every_list(stacks: [Stack]) -> List<Fronts> {
+  var lists: List<Fronts> = [[]]
+  for row in blocked_rows(stacks) {
+    lists += lists
+      .filter(fronts => fronts.all(front => front.place_id != row.place_id))
+      .map(fronts => fronts + [row])
+  }
+
+  lists.sorted_by(fronts => bales_to_move(stacks, fronts))
+}
+
+fn is_moved(stack: Stack, fronts: [Spot]) -> Bool {
+  fronts.any(front => stack.spot.is_in_front_of(front))
+}
+
+pub fn to_move(stacks: [Stack], fronts: [Spot]) -> List<Stack> {
+  stacks.filter(stack => is_moved(stack, fronts)).sorted_by(stack => order_of(stack))
+}
+
+pub fn bales_to_move(stacks: [Stack], fronts: [Spot]) -> Int {
+  stacks.sum(stack => if is_moved(stack, fronts) { Int(stack.bales) } else { 0 })
+}
+
+// The stacks as they'd be read once the moves were recorded. A plan breaks ties by ids and by
+// positions, so each move has to make a stack with a higher id than any before it.
+pub fn after(stacks: [Stack], fronts: [Spot], to: Destination, today: DayNumber) -> List<Stack> {
+  last_id = stacks.map(stack => stack.id).max() else return []
+  moved = to_move(stacks, fronts)
+  set_down = List.filled_by(moved.size, at => {
+    Stack { ..to.receive(moved[at], today), id: last_id + 1 + at }
+  })
+
+  (stacks.filter(stack => not is_moved(stack, fronts)) + set_down).sorted_by(
+    stack => order_of(stack)
+  )
+}
+
+pub fn Destination.receive(self, stack: Stack, today: DayNumber) -> Stack {
+  // A stack can be from tomorrow, if midnight passed while the records were read.
+  day = max(today, stack.exposure.since)
+  Stack { ..stack, spot: @spot(), exposure: stack.exposure.moved(@cover, day) }
+}
