@@ -211,3 +211,7 @@ pub fn Purchase.bales(self, pounds_per_bale: BoughtPounds) -> Int {
 
   bales_for(@pounds, Pounds(pounds_per_bale))
 }
+
+pub fn bales_to_buy(schedule: Schedule, bought_lb: BoughtPounds) -> Int {
+  purchases(schedule.shortages, schedule.needs).sum(purchase => purchase.bales(bought_lb))
+}

@@ -292,7 +292,7 @@ fn fewer_if_unblocked(
   if as_stacked == 0 or not stored.any(stack => stack.is_blocked_among(stored)) { return none }
 
   in_reach = stored.map(stack => Stack { ..stack, spot: Spot { ..stack.spot, row: 1 } })
-  shortages = planner.best_schedule(in_reach, yard.in_feeders, season.needs).shortages
-  bales = market.purchases(shortages, season.needs).sum(purchase => purchase.bales(bought_lb))
+  schedule = planner.best_schedule(in_reach, yard.in_feeders, season.needs)
+  bales = market.bales_to_buy(schedule, bought_lb)
   if bales < as_stacked { bales } else { none }
 }
