@@ -1,10 +1,14 @@
 // Checks the search against a slow model, which tries every set of stacks by the rules in NOTES.md.
 import random
 import time { Date }
+import server/row_ids { Id }
 import ./clearing { Destination }
 import ./farms { Farm, random_farm, recorded_farm }
 import ./hay { Spot, Stack }
+import ./herds { Herd }
 import ./market
+import ./report { Plan, Totals }
+import ./stacks { Named }
 import ./planner
 import ./samples { good, need, poor, stack }
 import ./season { Season }
@@ -114,6 +118,14 @@ fn audited_search(problem: Problem) -> Outcome {
   expect moved.ids.is_empty() or (moved.cost < unmoved.cost and moved.bought < unmoved.bought)
   expect (found.unmoved.bales_to_buy, found.best.bales_to_buy, found.best.bales_to_move)
     == (unmoved.bought, moved.bought, moved.moved)
+
+  (season, bought_lb) = (problem.season, problem.bought_lb)
+  on_farm = season.needs.map(each => Herd { id: Id(each.herd_id), name: "Herd {each.herd_id}" })
+  named = follow(problem, moved.ids).map(each => Named { stack: each, cutting: "", place: "" })
+  Plan { bales_to_buy, to_buy, bales_for_sale, bales_reserved_for_calving, missing_needs, .. } =
+    report.plan(named, problem.in_feeders, on_farm, season, bought_lb)
+  expect report.totals(found.best.schedule, on_farm, season, bought_lb)
+    == Totals { bales_to_buy, to_buy, bales_for_sale, bales_reserved_for_calving, missing_needs }
   moved
 }
 

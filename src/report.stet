@@ -24,6 +24,15 @@ pub data Plan is Json {
   feedings: List<Feeding>,
 }
 
+// The figures of a plan that a list of moves promises.
+pub data Totals is Json {
+  bales_to_buy: Int,
+  to_buy: List<ToBuy>,
+  bales_for_sale: Int,
+  bales_reserved_for_calving: Int,
+  missing_needs: List<Gap>,
+}
+
 pub data ToBuy { herd_id: Int, herd: Text, bales: Int, at_least: Quality, needed_by: Date }
 
 // The four counts after `bales` add up to it.
@@ -188,6 +197,23 @@ pub fn plan(
   }
 }
 
+// It's for a caller that already has the schedule, which can take seconds to make.
+pub fn totals(
+  schedule: Schedule,
+  on_farm: [Herd],
+  season: Season,
+  bought_lb: BoughtPounds,
+) -> Totals {
+  to_buy = list_to_buy(on_farm, market.purchases(schedule.shortages, season.needs), bought_lb)
+  Totals {
+    bales_to_buy: to_buy.sum(each => each.bales),
+    to_buy,
+    bales_for_sale: market.for_sale(schedule, season).sum(bales => Int(bales)),
+    bales_reserved_for_calving: fed_for_calving(schedule.yard).sum(),
+    missing_needs: season.gaps,
+  }
+}
+
 fn list_to_buy(on_farm: [Herd], bought: [Purchase], bought_lb: BoughtPounds) -> List<ToBuy> {
   claim are_the_purchases(result, bought, bought_lb)
 
@@ -247,15 +273,7 @@ fn plan_stacks(in_store: [Named], schedule: Schedule, season: Season) -> List<St
 
   (yard, today) = (schedule.yard, season.first.day_number())
   for_sale = market.for_sale(schedule, season)
-  var for_calving: List<Int> = List.filled(in_store.size, 0)
-  for done, draw in yard.draws {
-    invariant every at in 0..in_store.size {
-      for_calving[at] == calving_bales(yard.draws[..done], at)
-    }
-
-    if draw.need.stage is :near_calving { for_calving[draw.stack] += draw.bales }
-  }
-
+  for_calving = fed_for_calving(yard)
   List.filled_by(in_store.size, at => {
     stack = in_store[at].stack
     StackPlan {
@@ -277,6 +295,22 @@ fn plan_stacks(in_store: [Named], schedule: Schedule, season: Season) -> List<St
       },
     }
   })
+}
+
+fn fed_for_calving(yard: Yard) -> List<Int> {
+  claim result.size == yard.stacks.size
+  claim every at, bales in result { bales == calving_bales(yard.draws, at) }
+
+  var for_calving: List<Int> = List.filled(yard.stacks.size, 0)
+  for done, draw in yard.draws {
+    invariant every at in 0..yard.stacks.size {
+      for_calving[at] == calving_bales(yard.draws[..done], at)
+    }
+
+    if draw.need.stage is :near_calving { for_calving[draw.stack] += draw.bales }
+  }
+
+  for_calving
 }
 
 // The bales to buy if every stack could be reached, provided that's under `as_stacked`.
