@@ -16,6 +16,7 @@ import ./database
 import ./entries
 import ./feed_tests
 import ./herds
+import ./moves
 import ./places
 import ./plans
 import ./stacks
@@ -29,6 +30,7 @@ fn add_routes(edit router: http.Router<Text>) {
   stacks.add_routes(edit router)
   entries.add_routes(edit router)
   plans.add_routes(edit router)
+  moves.add_routes(edit router)
   router.health("/healthz", () => true)
 }
 

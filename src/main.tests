@@ -16,6 +16,7 @@ fn set_up_people(name: Str) -> Customer {
   _ = hand.post("/stacks/{stack}/move", "\{\"place_id\":{place},\"bales\":1}")
   _ = hand.post("/stacks/{stack}/feed", "\{\"herd_id\":{herd},\"bales\":1}")
   _ = hand.get("/plan?grass_on=2027-03-02")
+  _ = hand.get("/moves?grass_on=2027-03-02&to_place_id={place}")
 
   Customer {
     people: [hand, adviser],

@@ -1,5 +1,4 @@
 // Tries lists of moves by planning the farm as each would leave it, and keeps the best so far.
-import parallel
 import ./clearing { Destination, Fronts }
 import ./feeding { Schedule }
 import ./hay { InFeeders, Spot, Stack }
@@ -61,10 +60,6 @@ fn Trial.beats(self, other: Trial) -> Bool {
   @stack_ids < other.stack_ids
 }
 
-// Lists are tried side by side, on as many cores as there are. This doesn't depend on that number,
-// so that every machine gives the same answer.
-pub const batch_size = 4
-
 pub type Trials {
   pub readonly problem: Problem,
   pub readonly unmoved: Trial,
@@ -81,12 +76,8 @@ pub fn Trials.could_win(self, bales_to_move: Int) -> Bool {
   @problem.has_room_for(bales_to_move) and bales_to_move <= @best.cost
 }
 
-pub fn Trials.try_lists(edit self, lists: [Fronts]) {
-  hopeful = lists.filter(fronts => {
-    not fronts.is_empty() and @could_win(clearing.bales_to_move(@problem.stacks, fronts))
-  })
-
-  for trial in take parallel.map(hopeful, fronts => @problem.try_list(fronts)) {
-    if trial.calving_lack <= @unmoved.calving_lack and trial.beats(@best) { @best = trial }
-  }
+pub fn Trials.consider(edit self, fronts: [Spot]) {
+  if fronts.is_empty() or not @could_win(clearing.bales_to_move(@problem.stacks, fronts)) { return }
+  trial = @problem.try_list(fronts)
+  if trial.calving_lack <= @unmoved.calving_lack and trial.beats(@best) { @best = trial }
 }
