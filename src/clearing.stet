@@ -26,16 +26,22 @@ pub fn blocked_rows(stacks: [Stack]) -> List<Spot> {
   rows
 }
 
-// The shortest come first, beginning with the empty one.
-pub fn every_list(stacks: [Stack]) -> List<Fronts> {
-  var lists: List<Fronts> = [[]]
+// Returns the lists that move up to `max_bales`, with the least work first, or none if there are
+// over `max_lists`.
+pub fn every_list(stacks: [Stack], max_bales: Int, max_lists: Int) -> List<Fronts>? {
+  var lists: List<(Fronts, Int)> = [([], 0)]
   for row in blocked_rows(stacks) {
-    lists += lists
-      .filter(fronts => fronts.all(front => front.place_id != row.place_id))
-      .map(fronts => fronts + [row])
+    in_front = bales_to_move(stacks, [row])
+    lists += lists.filter_map(((fronts, bales)) => {
+      if bales + in_front > max_bales { return none }
+      if fronts.any(front => front.place_id == row.place_id) { return none }
+      (fronts + [row], bales + in_front)
+    })
+
+    if lists.size > max_lists { return none }
   }
 
-  lists.sorted_by(fronts => bales_to_move(stacks, fronts))
+  lists.sorted_by(list => list.1).map(list => list.0)
 }
 
 fn is_moved(stack: Stack, fronts: [Spot]) -> Bool {
@@ -68,4 +74,14 @@ pub fn Destination.receive(self, stack: Stack, today: DayNumber) -> Stack {
   // A stack can be from tomorrow, if midnight passed while the records were read.
   day = max(today, stack.exposure.since)
   Stack { ..stack, spot: @spot(), exposure: stack.exposure.moved(@cover, day) }
+}
+
+// The list that leaves a place alone, and is otherwise the same.
+pub fn without_place(fronts: [Spot], place_id: Int) -> Fronts {
+  fronts.filter(front => front.place_id != place_id)
+}
+
+// The list that brings `row` to the front of its place, and is otherwise the same.
+pub fn with_front(fronts: [Spot], row: Spot) -> Fronts {
+  (without_place(fronts, row.place_id) + [row]).sorted_by(front => front.place_id)
 }

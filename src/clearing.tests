@@ -5,8 +5,9 @@ const shed = Destination { place_id: 2, cover: :shed }
 
 fn ids(stacks: [Stack]) -> List<Int> { stacks.map(each => each.id) }
 
-fn every_list_of_ids(stacks: [Stack]) -> List<List<Int>> {
-  every_list(stacks).map(fronts => ids(to_move(stacks, fronts)))
+fn every_list_of_ids(stacks: [Stack], max_bales: Int = 99) -> List<List<Int>> {
+  lists = every_list(stacks, max_bales, max_lists: 6) else panic("there aren't that many")
+  lists.map(fronts => ids(to_move(stacks, fronts)))
 }
 
 test "a list clears front rows in any number of places, but never a place's last" {
@@ -19,6 +20,8 @@ test "a list clears front rows in any number of places, but never a place's last
     stack(3, 4, 9, good),
   ]
   expect every_list_of_ids(stacks) == [[], [11], [11, 13], [32], [11, 32], [11, 13, 32]]
+  expect every_list_of_ids(stacks, max_bales: 4) == [[], [11], [11, 13], [32]]
+  expect every_list(stacks, max_bales: 99, max_lists: 5) is none
 }
 
 test "a row is cleared whole, in the order of its stacks' ids" {

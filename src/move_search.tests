@@ -1,17 +1,15 @@
 // Checks the search against a slow model, which tries every set of stacks by the rules in NOTES.md.
 import random
-import time { Date }
 import server/row_ids { Id }
 import ./clearing { Destination }
 import ./farms { Farm, random_farm, recorded_farm }
-import ./hay { Spot, Stack }
+import ./hay { Bales, Spot, Stack }
 import ./herds { Herd }
 import ./market
 import ./report { Plan, Totals }
 import ./stacks { Named }
 import ./planner
-import ./samples { good, need, poor, stack }
-import ./season { Season }
+import ./samples { for_heifers, good, poor, stack }
 import ./weathering { Cover, Exposure }
 
 // The bales go to an empty place, or to one of the farm's own that has hay only in row 1.
@@ -109,9 +107,10 @@ fn best_by_model(problem: Problem) -> Outcome {
     else panic("the empty list is allowed")
 }
 
+fn audited_search(problem: Problem) -> Outcome { audit(problem, search(problem)) }
+
 // Checks what holds on a farm of any size.
-fn audited_search(problem: Problem) -> Outcome {
-  found = search(problem)
+fn audit(problem: Problem, found: Trials) -> Outcome {
   (unmoved, moved) = (outcome_of(problem, []), outcome_of(problem, found.best.stack_ids))
   expect is_a_list(problem.stacks, moved.ids) and moved.is_allowed(problem, unmoved)
   expect moved.ids == problem.stacks.map(each => each.id).filter(id => moved.ids.has(id))
@@ -166,21 +165,7 @@ test "the cheapest list is passed over if the cows near calving would lack more"
   expect found == best_by_model(problem) and found != every_outcome(problem)[0]
 }
 
-// The heifers need ten good bales, and each that's bought costs as much as moving ten.
-fn chosen_for_heifers(stacks: [Stack]) -> List<Int> {
-  (first, last) = (Date.from_day_number(0), Date.from_day_number(9))
-  problem = Problem {
-    stacks: copy stacks,
-    in_feeders: Map(),
-    season: Season { first, last, needs: [need(1, 0, 9, :growing, good)], gaps: [] },
-    bought_lb: 1_000,
-    to: Destination { place_id: 9, cover: :shed },
-    moves_per_bale: 10,
-    max_bales: none,
-  }
-
-  audited_search(problem).ids
-}
+fn chosen_for_heifers(stacks: [Stack]) -> List<Int> { audited_search(for_heifers(stacks)).ids }
 
 test "of two lists that cost the same, the one that moves fewer bales is chosen" {
   stacks = [
@@ -197,4 +182,63 @@ test "of two lists that move as many bales too, the one with the lower stack id 
   first = Stack { ..stack(1, 1, 5, poor), id }
   stacks = [first, stack(1, 2, 10, good), stack(2, 1, 5, poor), stack(2, 2, 10, good)]
   expect chosen_for_heifers(stacks) == [min(id, 21)]
+}
+
+// ## Larger farms
+
+test "a larger farm gets an allowed list that's empty or saves something" (seed: u64) {
+  set_time_limit(120s)
+  problem = random_problem(recorded_farm(seed), seed)
+  _ = audit(problem, improve(Trials(problem), plans: 20))
+}
+
+test "on the first larger farms, a few plans often find a saving" {
+  set_time_limit(120s)
+  var movers = 0
+  for seed in 0..100 {
+    problem = random_problem(recorded_farm(u64(seed)), u64(seed))
+    if not audit(problem, improve(Trials(problem), plans: 3)).ids.is_empty() { movers += 1 }
+  }
+
+  expect movers > 25
+}
+
+test "the search for larger farms finds the best list, if it may try them all" (seed: u64) {
+  set_time_limit(120s)
+  farm = if each(true, false) { random_farm(seed) } else { crowded_farm(seed) }
+  problem = random_problem(farm, seed)
+  expect audit(problem, improve(Trials(problem), plans: 80)) == best_by_model(problem)
+}
+
+test "one plan is enough to find the only good hay among 1,000 stacks" {
+  stacks = List.filled_by(
+    1_000,
+    at => stack(10 + at / 2, 1 + at % 2, 10, if at == 777 { good } else { poor }),
+  )
+  expect improve(Trials(for_heifers(stacks)), plans: 1).best.stack_ids == [stacks[776].id]
+  expect chosen_for_heifers(stacks) == [stacks[776].id]
+}
+
+// Each pair is a place's poor bales in row 1, and its good ones in row 2.
+fn two_deep(places: [(Bales, Bales)]) -> List<Stack> {
+  List.filled_by(2 * places.size, at => {
+    (in_front, behind) = places[at / 2]
+    if at % 2 == 0 {
+      stack(10 + at / 2, 1, in_front, poor)
+    } else {
+      stack(10 + at / 2, 2, behind, good)
+    }
+  })
+}
+
+// The guess takes the first place, which frees the most for each bale, and then needs the second.
+test "two places are given up for one that takes less work than both" {
+  stacks = two_deep([(3, 6), (3, 4), (5, 10)]) + List.filled_by(7, at => stack(20 + at, 1, 5, poor))
+  expect chosen_for_heifers(stacks) == [121]
+}
+
+// The guess takes the first place, which frees the most for each bale, but leaves a bale to buy.
+test "one place is cleared instead of another, where there are too many lists to try them all" {
+  untested = List.filled_by(60, at => stack(20 + at / 2, 1 + at % 2, 1, none))
+  expect chosen_for_heifers(two_deep([(12, 9), (14, 10)]) + untested) == [111]
 }

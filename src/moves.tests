@@ -224,3 +224,16 @@ test "a bad question is refused, and anyone who's signed in may ask a good one" 
     for role in ["hand", "adviser"] { expect moved(hire(role, role).get(path)) == [(1, 10)] }
   })
 }
+
+test "of twenty places, the one that has good hay is cleared" {
+  with_heifers(() => {
+    for n in 1..=20 {
+      _ = add_rows("Place {n}", [(10, poor), (30, if n == 14 { good } else { poor })])
+    }
+
+    list = ask()
+    expect moved(list) == [(27, 10)] and list.text_at("moves.0.place") == "Place 14"
+    expect figures(list) == (25, 0, 773)
+    follow(list)
+  })
+}

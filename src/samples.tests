@@ -1,7 +1,10 @@
 // Stacks and needs for the tests of planning. Day 0 is the plan's first.
-import time { DayNumber }
+import time { Date, DayNumber }
+import ./clearing { Destination }
 import ./hay { Bales, Need, Spot, Stack }
 import ./nutrition { Analysis, Percent, Quality, Stage }
+import ./season { Season }
+import ./trials { Problem }
 import ./weathering { Cover, Exposure }
 
 pub const poor: Percent = 50
@@ -26,3 +29,17 @@ pub fn need(herd_id: Int, first: DayNumber, last: DayNumber, stage: Stage, tdn: 
 }
 
 fn quality(tdn_percent: Percent) -> Quality { Quality { tdn_percent, protein_percent: 10 } }
+
+// The heifers need ten good bales, and each that's bought costs as much as moving ten to place 9.
+pub fn for_heifers(stacks: [Stack]) -> Problem {
+  (first, last) = (Date.from_day_number(0), Date.from_day_number(9))
+  Problem {
+    stacks: copy stacks,
+    in_feeders: Map(),
+    season: Season { first, last, needs: [need(1, 0, 9, :growing, good)], gaps: [] },
+    bought_lb: 1_000,
+    to: Destination { place_id: 9, cover: :shed },
+    moves_per_bale: 10,
+    max_bales: none,
+  }
+}

@@ -72,9 +72,9 @@ pub fn Trials.new(problem: Problem) -> Trials {
 }
 
 // A list costs at least the bales that it moves, so many can be ruled out without a plan.
-pub fn Trials.could_win(self, bales_to_move: Int) -> Bool {
-  @problem.has_room_for(bales_to_move) and bales_to_move <= @best.cost
-}
+pub fn Trials.most_bales(self) -> Int { min(@best.cost, @problem.max_bales else @best.cost) }
+
+pub fn Trials.could_win(self, bales_to_move: Int) -> Bool { bales_to_move <= @most_bales() }
 
 pub fn Trials.consider(edit self, fronts: [Spot]) {
   if fronts.is_empty() or not @could_win(clearing.bales_to_move(@problem.stacks, fronts)) { return }
