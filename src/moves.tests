@@ -1,5 +1,7 @@
 // Today is 2027-01-09. All the hay was baled and stacked on 2026-12-01, in bales of 1,250 lb.
+import json
 import keys
+import random
 import server/scenarios { Reply }
 import ./scene { add_place, farmer, hire, with_server }
 
@@ -236,4 +238,61 @@ test "of twenty places, the one that has good hay is cleared" {
     expect figures(list) == (25, 0, 773)
     follow(list)
   })
+}
+
+// ## Random records
+
+// The stacks are entered in no order, and some have been fed from or have a cover of their own.
+// Place 2 only has hay in row 1.
+fn add_random_farm(edit rng: random.Rng) {
+  covers = ["shed", "tarp", "open"]
+  for n in 2..=5 { _ = add_place("Place {n}", covers[rng.below(3)]) }
+  for n in 1..=3 {
+    herd = scene.add_herd("Herd {n}")
+    for month in ["2027-01", "2027-02"] {
+      stage = ["maintenance", "growing", "nursing", "near_calving"][rng.below(4)]
+      set_need(herd, month, stage, rng.below(60), "25", [good, poor][rng.below(2)])
+    }
+  }
+
+  for id in 1..=6 + rng.below(12) {
+    (place, cutting) = (2 + rng.below(4), [good, good, poor, poor, untested][rng.below(5)])
+    body = json.object()
+      .put("cutting_id", cutting)
+      .put("place_id", place)
+      .put("row", if place == 2 { 1 } else { 1 + rng.below(4) })
+      .put("cover", covers[rng.below(3)])
+      .put("bales", 1 + rng.below(20))
+      .put("day", "2026-12-{10 + rng.below(20)}")
+      .finish()
+    expect farmer().post("/stacks", body).status() == 201
+    if rng.below(4) == 0 {
+      _ = farmer().post("/stacks/{id}/feed", `{"herd_id":1,"bales":1}`)
+    }
+  }
+}
+
+// Returns whether there was anything to move.
+fn follow_on_random_farm(seed: u64) -> Bool {
+  var rng = random.new(seed), has_moves = false
+  with_cuttings(() => {
+    add_random_farm(edit rng)
+    (to, question) = (1 + rng.below(2), "grass_on=2027-02-10&days_late={rng.below(10)}")
+    list = ask("moves_per_bale={[2, 10, 1_000][rng.below(3)]}", to, question)
+    follow(list, to, question)
+    has_moves = not moved(list).is_empty()
+    expect has_moves == (list.int_at("bales_to_buy") < list.int_at("bales_to_buy_before"))
+  })
+
+  has_moves
+}
+
+test "the plan after a list is the one that was promised" (seed: u64) {
+  set_time_limit(120s)
+  _ = follow_on_random_farm(seed)
+}
+
+test "so it is on the first farms that have something to move" {
+  set_time_limit(120s)
+  expect follow_on_random_farm(each(1, 2, 3, 4, 7, 11, 13, 14))
 }

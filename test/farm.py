@@ -9,7 +9,8 @@ TOKEN = "a token for the largest farm"
 STAGES = ["maintenance", "growing", "nursing", "near_calving"]
 today = datetime.date.today()
 baled_on = today - datetime.timedelta(days=100)
-year_plan = f"/plan?grass_on={today + datetime.timedelta(days=344)}"
+year = f"grass_on={today + datetime.timedelta(days=344)}"
+year_plan = f"/plan?{year}"
 
 
 class Farm:
@@ -54,6 +55,11 @@ class Farm:
 
         for n in range(50):
             self.call("POST", "/herds", {"name": f"Herd {n}"})
+
+    def add_side_lot(self):
+        """Returns the path that asks what to move to a new place."""
+        self.side_lot = self.call("POST", "/places", {"name": "Side lot", "cover": "open"})["id"]
+        return f"/moves?{year}&to_place_id={self.side_lot}"
 
     def stack_hay(self, places):
         """Replaces the hay with 1,000 stacks."""
