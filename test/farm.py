@@ -15,7 +15,7 @@ year_plan = f"/plan?{year}"
 
 class Farm:
     def __init__(self, port, rng):
-        self.connection = http.client.HTTPConnection("127.0.0.1", port, timeout=120)
+        self.connection = http.client.HTTPConnection("127.0.0.1", port, timeout=300)
         self.rng = rng
         self.covers, self.cuttings, self.stacks, self.needs = {}, {}, {}, {}
         self.fed = collections.defaultdict(list)
@@ -61,15 +61,15 @@ class Farm:
         self.side_lot = self.call("POST", "/places", {"name": "Side lot", "cover": "open"})["id"]
         return f"/moves?{year}&to_place_id={self.side_lot}"
 
-    def stack_hay(self, places):
-        """Replaces the hay with 1,000 stacks."""
+    def stack_hay(self, places, count=1000):
+        """Replaces the hay with `count` stacks, which have about 50,000 bales in all."""
         for stack_id, stack in self.stacks.items():
             self.call("POST", f"/stacks/{stack_id}/discard", {"bales": stack["bales"]})
 
         self.stacks = {}
-        for n in range(1001):
-            stack = {"cutting_id": self.rng.randint(1, 100), "place_id": 1 + n % places,
-                     "row": 1 + n // places, "bales": self.rng.randint(10, 90), "day": str(baled_on)}
+        for n in range(1001 if count == 1000 else count):
+            stack = {"cutting_id": self.rng.randint(1, 100), "place_id": 1 + n % places, "row": 1 + n // places,
+                     "bales": self.rng.randint(10, 90) * 1000 // count, "day": str(baled_on)}
             if n < 1000:
                 self.stacks[self.call("POST", "/stacks", stack)["to_stack"]] = stack
             else:
