@@ -48,7 +48,20 @@ fn is_moved(stack: Stack, fronts: [Spot]) -> Bool {
   fronts.any(front => stack.spot.is_in_front_of(front))
 }
 
+// Each move is of a whole stack, and all that stood in front of it has been moved before.
+pub spec fn can_be_followed(moved: [Stack], stacks: [Stack]) -> Bool {
+  every at, stack in moved {
+    stacks.has(stack) and every other in stacks {
+      if other.spot.is_in_front_of(stack.spot) { moved[..at].has(other) }
+    }
+  }
+}
+
 pub fn to_move(stacks: [Stack], fronts: [Spot]) -> List<Stack> {
+  claim can_be_followed(result, stacks)
+  claim result.sum(stack => stack.bales) == bales_to_move(stacks, fronts)
+  claim if fronts.is_empty() { result.is_empty() }
+
   stacks.filter(stack => is_moved(stack, fronts)).sorted_by(stack => order_of(stack))
 }
 
@@ -59,6 +72,11 @@ pub fn bales_to_move(stacks: [Stack], fronts: [Spot]) -> Int {
 // The stacks as they'd be read once the moves were recorded. A plan breaks ties by ids and by
 // positions, so each move has to make a stack with a higher id than any before it.
 pub fn after(stacks: [Stack], fronts: [Spot], to: Destination, today: DayNumber) -> List<Stack> {
+  // The bales that are set down block no hay.
+  claim if not to.would_block(stacks) {
+    every stack in result { stack.spot.place_id != to.place_id or stack.spot.row <= 1 }
+  }
+
   last_id = stacks.map(stack => stack.id).max() else return []
   moved = to_move(stacks, fronts)
   set_down = List.filled_by(moved.size, at => {
@@ -71,6 +89,9 @@ pub fn after(stacks: [Stack], fronts: [Spot], to: Destination, today: DayNumber)
 }
 
 pub fn Destination.receive(self, stack: Stack, today: DayNumber) -> Stack {
+  claim result.exposure.cover == @cover
+  claim result.exposure.spoiled_on(today) == stack.exposure.spoiled_on(today)
+
   // A stack can be from tomorrow, if midnight passed while the records were read.
   day = max(today, stack.exposure.since)
   Stack { ..stack, spot: @spot(), exposure: stack.exposure.moved(@cover, day) }

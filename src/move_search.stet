@@ -11,6 +11,8 @@ const max_exact_stacks = 12
 const max_exact_lists = 81
 
 pub fn search(problem: Problem) -> Trials {
+  claim identical(result.problem, problem)
+
   var trials = Trials(problem)
   if problem.stacks.size > max_exact_stacks { return improve(trials, plans_allowed(problem)) }
 
@@ -40,6 +42,8 @@ data Search {
 }
 
 pub fn improve(take trials: Trials, plans: Size) -> Trials {
+  claim identical(result.problem, (old trials).problem)
+
   stacks = trials.problem.stacks
   in_front =
     Map.of(clearing.blocked_rows(stacks), row => (row, clearing.bales_to_move(stacks, [row])))

@@ -14,7 +14,7 @@ import ./places { Place }
 import ./plans { Question }
 import ./report { Totals }
 import ./stacks { Named }
-import ./trials { MovesPerBale, Problem, Room }
+import ./trials { MovesPerBale, Problem, Room, Trials }
 
 // Twelve stacks can take 81 plans, which for 50 herds and a year may be more than the usual 30 s.
 pub fn add_routes(edit router: http.Router<Text>) {
@@ -60,21 +60,40 @@ fn show_moves(reader: Reader, request: http.Request, asked: Question, terms: Ter
       max_bales: terms.max_bales,
     }
 
-    list_moves(problem, records.in_store, records.on_farm)
+    list_moves(move_search.search(problem), records.in_store, records.on_farm)
   })
 }
 
-fn list_moves(problem: Problem, in_store: [Named], on_farm: [Herd]) -> MoveList {
-  found = move_search.search(problem)
+fn list_moves(found: Trials, in_store: [Named], on_farm: [Herd]) -> MoveList {
+  spec asked = found.problem
+  spec fronts = found.best.fronts
+  claim result.moves.map(move => move.stack_id)
+    == clearing.to_move(asked.stacks, fronts).map(stack => stack.id)
+  claim result.bales_to_move == clearing.bales_to_move(asked.stacks, fronts)
+  claim result.bales_to_buy_before == found.unmoved.bales_to_buy
+
+  // The figures are those of a plan for the stacks that the moves leave, whatever their names.
+  claim every named: List<Named> {
+    if named.map(each => each.stack) == asked.stacks_after(fronts)
+        and report.plan(
+          named, asked.in_feeders, on_farm, asked.season, asked.bought_lb,
+        ) returns next {
+      next.has_totals(result.afterward.value)
+    }
+  }
+
+  (problem, best) = (found.problem, found.best)
   MoveList {
-    moves: found.best.stack_ids.map(id => move_of(in_store, id)),
-    bales_to_move: found.best.bales_to_move,
+    moves: best.stack_ids.map(id => move_of(in_store, id)),
+    bales_to_move: best.bales_to_move,
     bales_to_buy_before: found.unmoved.bales_to_buy,
-    afterward: Flat(report.totals(found.best.schedule, on_farm, problem.season, problem.bought_lb)),
+    afterward: Flat(report.totals(best.schedule, on_farm, problem.season, problem.bought_lb)),
   }
 }
 
 fn move_of(in_store: [Named], id: Int) -> Move {
+  claim result.stack_id == id
+
   Named { stack, cutting, place } =
     in_store.first_where(each => each.stack.id == id) else panic("only these stacks are moved")
   Move { stack_id: id, cutting, place, row: stack.spot.row, bales: stack.bales }

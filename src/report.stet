@@ -2,7 +2,7 @@
 import json { Json }
 import time { Date, DayNumber }
 import ./feeding { Schedule, Shortage, feeders_of, goes_short }
-import ./hay { InFeeders, Spot, Stack }
+import ./hay { Bales, InFeeders, Spot, Stack }
 import ./herds { Herd }
 import ./market { BoughtPounds, Purchase }
 import ./nutrition { Quality }
@@ -80,6 +80,14 @@ spec fn Plan.reports(
     and @missing_needs == season.gaps
 }
 
+pub spec fn Plan.has_totals(self, promised: Totals) -> Bool {
+  @bales_to_buy == promised.bales_to_buy
+    and @to_buy == promised.to_buy
+    and @bales_for_sale == promised.bales_for_sale
+    and @bales_reserved_for_calving == promised.bales_reserved_for_calving
+    and @missing_needs == promised.missing_needs
+}
+
 spec fn are_the_draws(feedings: [Feeding], yard: Yard) -> Bool {
   feedings.size == yard.draws.size and every at, draw in yard.draws {
     feeding = feedings[at]
@@ -153,6 +161,10 @@ pub fn plan(
     bought_lb,
   )
   claim every at, bales in market.for_sale(planned, season) { result.stacks[at].for_sale == bales }
+  claim result.to_buy
+    == list_to_buy(on_farm, market.purchases(planned.shortages, season.needs), bought_lb)
+  claim result.bales_for_sale == bales_in(market.for_sale(planned, season))
+  claim result.bales_reserved_for_calving == fed_for_calving(planned.yard).sum()
   claim identical(planned.yard.in_feeders, in_feeders)
   claim feeding.is_sparing_at_first(
     feeders_of(planned.yard, season.needs),
@@ -208,10 +220,16 @@ pub fn totals(
   Totals {
     bales_to_buy: to_buy.sum(each => each.bales),
     to_buy,
-    bales_for_sale: market.for_sale(schedule, season).sum(bales => Int(bales)),
+    bales_for_sale: bales_in(market.for_sale(schedule, season)),
     bales_reserved_for_calving: fed_for_calving(schedule.yard).sum(),
     missing_needs: season.gaps,
   }
+}
+
+fn bales_in(sale: [Bales]) -> Int {
+  claim result == sale.sum()
+
+  sale.sum(bales => Int(bales))
 }
 
 fn list_to_buy(on_farm: [Herd], bought: [Purchase], bought_lb: BoughtPounds) -> List<ToBuy> {
