@@ -23,15 +23,15 @@ pub fn search(problem: Problem) -> Trials {
 }
 
 // A plan's time is roughly in proportion to its `work`, and this much takes a few seconds.
-const max_work = 100_000_000
+const max_work = 50_000_000
 
 // It goes by the farm's size and not by the clock, so that a hand gets the list that the farmer
-// got. A farm that fills every quota is allowed 3.
+// got. Even a farm that fills every quota is allowed a guess, and two tries at a better one.
 fn plans_allowed(problem: Problem) -> Size {
   (stacks, needs) = (problem.stacks, problem.season.needs)
   herd_days = needs.sum(need => need.last - need.first + 1)
   work = (herd_days + stacks.size / 4) * (stacks.size + needs.size)
-  min(max_work / work, 1_000)
+  (max_work / work).clamp(3, 1_000)
 }
 
 data Search {
