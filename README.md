@@ -1,6 +1,6 @@
 # Hay to Last the Winter
 
-An HTTP service on Postgres that tracks a farm's hay by cutting and place, and allows for weathering. It plans which bales to feed each herd on each day until the grass comes, and says how many can be sold, or must be bought, if the grass is late. NOTES.md has the rules that it goes by.
+An HTTP service on Postgres that tracks a farm's hay by cutting and place, and allows for weathering. It plans which bales to feed each herd on each day until the grass comes, and says how many can be sold, or must be bought, if the grass is late. It also says which bales to move, so that fewer are bought. NOTES.md has the rules that it goes by.
 
 ## Running it
 Postgres 14 or later has to be installed.
@@ -54,6 +54,7 @@ Every call but `GET /healthz` takes a bearer token. The farmer may do everything
 | `GET /entries`, `POST /entries/:id/undo` | hand, or the farmer for a sale | The record of those five, newest first |
 | `GET /stacks` | | The nourishment left in each stack, today or on a later `day` |
 | `GET /plan` | | `grass_on`, and optionally `days_late` (21) and `bought_dry_matter_lb` (1,000 a bale) |
+| `GET /moves` | | The same, `to_place_id`, and optionally `moves_per_bale` (10, from 1 to 1,000) and `max_bales` (no limit) |
 
 A place is one line of rows, with row 1 in front. Rows that can each be reached go in separate places, or share a row number. TDN is total digestible nutrients, which measures energy.
 
@@ -61,7 +62,10 @@ A plan has `bales_for_sale`, `bales_to_buy` and `bales_reserved_for_calving`. `f
 
 A plan starts from what's in each herd's feeder, by the feedings recorded for today and the 30 days before. `feedings` and every count cover only the bales that are still to be put out.
 
+`GET /moves` says which front rows to move today to row 1 of `to_place_id`, under that place's cover. `moves_per_bale` is how many bales' moving costs as much as buying one, and `max_bales` is the room that's there. A place with hay in any row but 1 gets 409. The reply has `moves`, `bales_to_move` and `bales_to_buy_before`, and from the plan after the moves, `bales_to_buy`, `to_buy`, `bales_for_sale`, `bales_reserved_for_calving` and `missing_needs`. Asking records nothing. The hands record each line in order, by `POST /stacks/:id/move` with that place and the line's `bales`.
+
 ## Limits
+- **A list of moves is only sure to be the best with up to 12 stacks that have hay in them.** On a larger farm it's still allowed, and is empty or costs less than moving nothing. The last section says how near it comes.
 - **Hay that's put out several days ahead counts for less than it is,** since no more than one recorded bale is carried overnight. A bale that was fed over 30 days ago counts for nothing.
 - **A bale may go out early,** as the last resort, if the plan finds no other way to feed hay that would stand idle beside a hungry herd. Fewer than 1 in 100 generated farms needed this, and one put out 136 bales early.
 - **After a purchase, the next plan may ask for more.** The feeding order comes from rules of thumb, so `bales_to_buy` isn't always the least possible either. Of 6,900 generated short farms that bought hay of just the quality named, 17% were told to buy over 3 bales more, and 1% over 50.
@@ -88,6 +92,11 @@ The numbers are those of the rules in NOTES.md.
 - A move never gives back what a bale has lost, hay never improves with time, and better cover means less loss on every later day, until the bale would have been wholly spoiled.
 - When bales are stacked or moved, the handler gives the new stack all that they had lost by that day. The proof stops at the SQL that reads the old stack or the cutting, and stores the new stack.
 
+**Proved of a list of moves,** on a farm of any size. These proofs also start from the records once they've been read. The empty list would meet them all, so finding a good one is only tested.
+- Each stack in it comes after all that stood in front of it, and the place where they're set down has no hay behind row 1 (14).
+- It moves no more than `max_bales`, and is empty or costs less than moving nothing. The plan after it buys no more than today's, and its herds near calving lack no more pounds (15).
+- Its five figures from the plan after the moves are those of a whole plan, from the same feeders, for the stacks as src/clearing.stet says that the moves leave them (13). That recording the moves leaves just those stacks is only tested.
+
 **Checked on every call:**
 - No herd is hungry after a herd at a less needy stage has had hay that would suit it (1). The plan reserves more and starts again until that holds.
 - A herd is hungry on a day only if every stack that suits it, and that nothing blocks that morning, is fed out by the end of the plan (5). The same goes for the plan behind `bales_to_buy_if_unblocked`. The plan hands out what's left until that holds, and never so that the neediest stage it affects lacks more than before. That it always gets there is only tested.
@@ -100,10 +109,11 @@ The numbers are those of the rules in NOTES.md.
 - `bales_to_buy_if_unblocked`, `stays_blocked`, `is_tested`, the order of `to_buy`, and the names in a plan. Also which hay is spare when some is untested or wholly spoiled, and how much is kept back when a sale is trimmed.
 - That a herd doesn't lose its hay to one that's as needy, or by way of a third (1). On farms with no rows, weather or part-eaten bales, each stage is tested to lack the least that it could. With those, it may lack more.
 - That early bales are rare, and never put a herd two bales ahead.
+- That up to 12 stacks get the best list of moves, against a model that tries every set of stacks. Also that a list clears whole rows with hay behind them, its order across places, its lines' names, rows and bales, and that `bales_to_buy_before` is today's plan's figure.
 - Reading the records from the database, the date in Iowa, a new stack's cover, the TDN and protein in `GET /stacks`, and the JSON.
 - Roles (8), tokens, hands who record at once, retries and crashes (7).
 
-The tests follow whole plans on paper, with separate arithmetic: 3,000 small farms, 500 that have up to 60 stacks and a year of monthly records, and one that fills every quota, through the built server. Of the small farms, 2,000 are followed again with hay in their feeders, and the largest again after a month of feedings. Random records of feedings are also sent to the server, and each feeder is worked out on paper.
+The tests follow whole plans on paper, with separate arithmetic: 3,000 small farms, 500 that have up to 60 stacks and a year of monthly records, and one that fills every quota, through the built server. Of the small farms, 2,000 are followed again with hay in their feeders, and the largest again after a month of feedings. Random records of feedings are also sent to the server, and each feeder is worked out on paper. Lists of moves are recorded through the server, on random farms and on one that fills every quota, and the next plan is compared with what was promised.
 
 ## How long a plan takes
 Rationing is proved to run the days at most 140 times (9). But a plan may ration many times, to give out idle hay or to trim a sale, so its whole time is only measured. A request that takes over 30 seconds gets 504 and no plan. These are from one machine:
@@ -116,3 +126,22 @@ Rationing is proved to run the days at most 140 times (9). But a plan may ration
 Those times vary by half from one run to the next. One of those farms sometimes gets 504 under `stet run`, so use a release for a farm of that size.
 
 Of about 5,000 more varied farms of that size, on optimized code, the slowest took 4.5 s. Of 100,000 with up to 60 stacks, 10 herds and 200 days, it took 0.25 s.
+
+## How near a list of moves comes, and how long it takes
+A farm of over 12 stacks starts from a guess, which is then improved by planning other lists. It's allowed from 3 to 1,000 of those plans, by its number of stacks, herds and days, so the same records always get the same list.
+
+slow/move_quality.stet measured 1,000 generated farms of 13 to 60 stacks, with up to 6 herds and 7 months, that all had hay to buy. On 816 of them, moving could save something. Where over 20,000 lists could have been the best, the least cost is only the least that a much longer search found.
+
+| Compared with | Farms | Got the least cost | Over 5% above it | Above it on average | At worst | Share of all the possible saving |
+|-|-|-|-|-|-|-|
+| Every list | 813 | 795 | 6 | 0.44% | 268% | 99.95% |
+| The longer search | 187 | 160 | 3 | 0.37% | 38% | 99.70% |
+
+Farms with more herds or stacks are allowed fewer plans, and come less near. With only 3, which is what a farm that fills every quota gets, 400 of those farms got 96% of the possible saving, and 57% got the least cost. On a full-size farm with long lines of rows, a list may move several times the bales that it has to.
+
+| Farms, with 50 herds and planned for a year | Build | Median | Slowest |
+|-|-|-|-|
+| 150 that fill every quota (`slow/plan_times.py --release --moves`) | release | 3.4 s | 9.3 s |
+| 30 that have 12 stacks, which can take 81 plans (the same, with `--twelve`) | release | 7.7 s | 32.2 s |
+
+So `GET /moves` has 5 minutes before it gets 504, where a plan has 30 seconds.
