@@ -94,7 +94,7 @@ The numbers are those of the rules in NOTES.md.
 
 **Proved of a list of moves,** on a farm of any size. These proofs also start from the records once they've been read. The empty list would meet them all, so finding a good one is only tested.
 - Each stack in it comes after all that stood in front of it, and the place where they're set down has no hay behind row 1 (14).
-- It moves no more than `max_bales`, and is empty or costs less than moving nothing. The plan after it buys no more than today's, and its herds near calving lack no more pounds (15).
+- It moves no more than `max_bales`, and is empty or costs less than moving nothing. The plan after it buys no more than today's, and its herds near calving lack no more pounds (15). That's of the search's own counts. That they're the reply's `bales_to_buy` and today's plan's figures is only tested.
 - Its five figures from the plan after the moves are those of a whole plan, from the same feeders, for the stacks as src/clearing.stet says that the moves leave them (13). That recording the moves leaves just those stacks is only tested.
 
 **Checked on every call:**
@@ -109,7 +109,7 @@ The numbers are those of the rules in NOTES.md.
 - `bales_to_buy_if_unblocked`, `stays_blocked`, `is_tested`, the order of `to_buy`, and the names in a plan. Also which hay is spare when some is untested or wholly spoiled, and how much is kept back when a sale is trimmed.
 - That a herd doesn't lose its hay to one that's as needy, or by way of a third (1). On farms with no rows, weather or part-eaten bales, each stage is tested to lack the least that it could. With those, it may lack more.
 - That early bales are rare, and never put a herd two bales ahead.
-- That up to 12 stacks get the best list of moves, against a model that tries every set of stacks. Also that a list clears whole rows with hay behind them, its order across places, its lines' names, rows and bales, and that `bales_to_buy_before` is today's plan's figure.
+- That up to 12 stacks get the best list of moves, against a model that tries every set of stacks. Also that a list clears whole rows with hay behind them, its order across places, and its lines' names, rows and bales.
 - Reading the records from the database, the date in Iowa, a new stack's cover, the TDN and protein in `GET /stacks`, and the JSON.
 - Roles (8), tokens, hands who record at once, retries and crashes (7).
 
@@ -128,7 +128,7 @@ Those times vary by half from one run to the next. One of those farms sometimes 
 Of about 5,000 more varied farms of that size, on optimized code, the slowest took 4.5 s. Of 100,000 with up to 60 stacks, 10 herds and 200 days, it took 0.25 s.
 
 ## How near a list of moves comes, and how long it takes
-A farm of over 12 stacks starts from a guess, which is then improved by planning other lists. It's allowed from 3 to 1,000 of those plans, by its number of stacks, herds and days, so the same records always get the same list.
+A farm of over 12 stacks starts from a guess, which is then improved by planning other lists. It's allowed from 3 to 1,000 of those plans, by its number of stacks, herds and days, so on any one day the same question and records get the same list.
 
 slow/move_quality.stet measured 1,000 generated farms of 13 to 60 stacks, with up to 6 herds and 7 months, that all had hay to buy. On 816 of them, moving could save something. Where over 20,000 lists could have been the best, the least cost is only the least that a much longer search found.
 
