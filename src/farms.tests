@@ -34,6 +34,26 @@ pub fn Farm.with_feeders(self, seed: u64) -> Farm {
   farm
 }
 
+// About a quarter of the stacks are doubted.
+pub fn Farm.with_doubts(self, seed: u64) -> Farm {
+  var rng = random.new(seed +% 2), farm = self
+  for edit stack in farm.stacks { stack.is_doubted = rng.below(4) == 0 }
+  farm
+}
+
+// The same, but only of stacks that would be in nobody's way.
+pub fn Farm.with_doubts_at_the_back(self, seed: u64) -> Farm {
+  var farm = @with_doubts(seed)
+  trusted = farm.stacks.filter(stack => not stack.is_doubted).map(stack => stack.spot)
+  for edit stack in farm.stacks {
+    if trusted.any(back => back.place_id == stack.spot.place_id and back.row > stack.spot.row) {
+      stack.is_doubted = false
+    }
+  }
+
+  farm
+}
+
 // ## Small farms, of which a test can try thousands
 
 const period_days = 6

@@ -17,7 +17,8 @@ pub data Stack {
   bales: Bales,
   bale_lb: u16,
   exposure: Exposure,
-  analysis: Analysis?,  // It's none until the cutting has had a feed test.
+  analysis: Analysis?,       // It's none until the cutting has had a feed test.
+  is_doubted: Bool = false,  // It suits no herd, but still blocks the rows behind it.
 }
 
 // What one herd has to eat on each day from `first` through `last`.
@@ -71,9 +72,9 @@ pub fn Stack.is_blocked_among(self, stacks: [Stack]) -> Bool {
   stacks.any(other => other.bales > 0 and other.spot.is_in_front_of(@spot))
 }
 
-// The sound dry matter in one bale. A plan counts on nothing from hay that hasn't been tested.
+// The sound dry matter in one bale. A plan counts on nothing from hay that's untested or doubted.
 pub fn Stack.pounds_per_bale(self, day: DayNumber) -> Pounds {
-  claim if @analysis is some(found) {
+  claim if not @is_doubted and @analysis is some(found) {
     // It's short by under a thousandth of a pound, since a farm may have many small bales. `exact`
     // is in parts of 1,000 for the dry matter and of a whole bale for the weather.
     exact = @bale_lb * found.dry_matter_percent.units * (whole_bale - @exposure.spoiled_on(day))
@@ -82,17 +83,19 @@ pub fn Stack.pounds_per_bale(self, day: DayNumber) -> Pounds {
     result == 0
   }
 
+  if @is_doubted { return 0 }
   analysis = @analysis else return 0
   weathering.sound_part(analysis.dry_matter(@bale_lb), @exposure.spoiled_on(day))
 }
 
 pub fn Stack.is_as_good_as(self, least: Quality) -> Bool {
   claim result
-    == (@analysis is some(found)
+    == (not @is_doubted
+      and @analysis is some(found)
       and found.quality.tdn_percent >= least.tdn_percent
       and found.quality.protein_percent >= least.protein_percent)
 
-  @analysis is some(analysis) and analysis.quality.meets(least)
+  not @is_doubted and @analysis is some(analysis) and analysis.quality.meets(least)
 }
 
 pub fn Stack.suits(self, need: Need, day: DayNumber) -> Bool {

@@ -107,7 +107,7 @@ fn surplus(yard: Yard, today: DayNumber) -> List<Bales> {
   })
 }
 
-// Hay that's untested or wholly spoiled stays where it is, and so does all that's behind it.
+// Hay that's untested, doubted or wholly spoiled stays where it is, as does all that's behind it.
 fn can_go(yard: Yard, stack: Size, today: DayNumber) -> Bool {
   require stack < yard.stacks.size
 

@@ -81,10 +81,12 @@ fn share_by_quality(schedule: Schedule, preferred: [Size]) -> Shares {
   var lots = Map<Quality, Pounds>()
   for at in preferred {
     quality = yard.stacks[at].analysis?.quality else continue
-    if not yard.is_blocked(at) { lots.get_or_insert(quality, 0) += pounds[at] }
+    if yard.is_blocked(at) or yard.stacks[at].is_doubted { continue }
+    lots.get_or_insert(quality, 0) += pounds[at]
   }
 
-  heaviest_bale = yard.stacks.map(stack => Pounds(stack.bale_lb)).max() else 0
+  trusted = yard.stacks.filter(stack => not stack.is_doubted)
+  heaviest_bale = trusted.map(stack => Pounds(stack.bale_lb)).max() else 0
   no_stacks = Yard([], yard.in_feeders)
   trading.share_out(
     lots.map((quality, lb) => Lot { quality, pounds: lb }),

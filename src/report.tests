@@ -20,12 +20,15 @@ fn sound_pounds(stack: Stack, day: Int) -> Int {
     :open => 100
   }
 
+  if stack.is_doubted { return 0 }
   found = stack.analysis else return 0
   sound = 100_000 - stack.exposure.spoiled_before - rate * (day - stack.exposure.since)
   max(Int(stack.bale_lb) * found.dry_matter_percent.units * sound / 100_000, 0)
 }
 
-fn is_good_enough(stack: Stack, need: Need) -> Bool { will_do(stack.analysis?.quality, need) }
+fn is_good_enough(stack: Stack, need: Need) -> Bool {
+  not stack.is_doubted and will_do(stack.analysis?.quality, need)
+}
 
 fn will_do(quality: Quality?, need: Need) -> Bool {
   found = quality else return false
@@ -248,6 +251,8 @@ fn Farm.audit_counts(self, planned: Plan, fates: [Fate]) {
     expect line.for_calving == fate.for_calving
     expect line.for_calving + line.for_other_herds + fate.left == line.bales
     expect line.stays_blocked == (fate.in_reach_from is none)
+    expect line.is_tested == (@stacks[line.id].analysis is not none)
+    if @stacks[line.id].is_doubted { expect line.unused == line.bales }
   }
 
   expect planned.bales_reserved_for_calving == fates.sum(fate => fate.for_calving)
@@ -369,4 +374,50 @@ test "idle hay is fed even where that has to put these bales out early" {
 
   // This farm opens no row, and has the same two again in its plan with nothing blocked.
   expect random_farm(1_026_134).early_bales() == [(0, 6), (0, 7), (0, 6), (0, 7)]
+}
+
+// ## Doubted hay
+
+test "a plan that does without doubted hay can be followed, wherever that hay stands" (seed: u64) {
+  set_time_limit(120s)
+  farm = if each(true, false) { random_farm(seed) } else { recorded_farm(seed) }
+  _ = farm.with_feeders(seed).with_doubts(seed).audit()
+}
+
+test "the first farms pass the audit with doubted hay, and many have it in the way" {
+  set_time_limit(120s)
+  var in_the_way = 0
+  for seed in 0..1_000 {
+    farm = random_farm(u64(seed)).with_doubts(u64(seed))
+    if farm.audit().planned.bales_to_buy > farm.after_discards().plan().bales_to_buy {
+      in_the_way += 1
+    }
+  }
+
+  expect in_the_way > 100
+}
+
+fn Farm.after_discards(self) -> Farm {
+  Farm { ..self, stacks: @stacks.filter(stack => not stack.is_doubted) }
+}
+
+fn Farm.is_planned_as_if_discarded(self) -> Bool {
+  var planned = @plan()
+  planned.stacks.retain(line => not @stacks[line.id].is_doubted)
+  planned == @after_discards().plan()
+}
+
+test "doubted hay that's in nobody's way might as well have been discarded" (seed: u64) {
+  set_time_limit(120s)
+  farm = if each(true, false) { random_farm(seed) } else { recorded_farm(seed) }
+  expect farm.with_feeders(seed).with_doubts_at_the_back(seed).is_planned_as_if_discarded()
+}
+
+// About one in a hundred of these would differ if doubted hay had any part in the shares.
+test "so it might on the first few thousand farms" {
+  set_time_limit(120s)
+  for seed in 0..3_000 {
+    farm = if seed % 15 == 0 { recorded_farm(u64(seed)) } else { random_farm(u64(seed)) }
+    expect farm.with_doubts_at_the_back(u64(seed)).is_planned_as_if_discarded()
+  }
 }
