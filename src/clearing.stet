@@ -18,6 +18,14 @@ pub fn Destination.would_block(self, stacks: [Stack]) -> Bool {
 // The order in which the records are read, and in which a list is carried out.
 fn order_of(stack: Stack) -> (Int, Int, Int) { (stack.spot.place_id, stack.spot.row, stack.id) }
 
+// Leaves out the doubted stacks that have no trusted hay behind them, as if they were discarded.
+pub fn in_play(stacks: [Stack]) -> List<Stack> {
+  stacks.filter(stack => {
+    not stack.is_doubted
+      or stacks.any(other => not other.is_doubted and stack.spot.is_in_front_of(other.spot))
+  })
+}
+
 // The rows that a list could bring to the front, from the front of each place to its back.
 pub fn blocked_rows(stacks: [Stack]) -> List<Spot> {
   blocked = stacks.filter(stack => stack.is_blocked_among(stacks))

@@ -40,6 +40,12 @@ test "a farm with nothing blocked has only the empty list" {
   expect every_list_of_ids([stack(1, 2, 5, poor), stack(2, 1, 5, poor)]) == [[]]
 }
 
+test "a doubted stack is only in play if there's trusted hay somewhere behind it" {
+  var stacks = List.filled_by(5, at => stack(1, at + 1, 5, good)) + [stack(2, 1, 5, good)]
+  for at in [0, 1, 3, 4, 5] { stacks[at].is_doubted = true }
+  expect ids(in_play(stacks)) == [11, 12, 13]
+}
+
 test "moved bales are new stacks, which keep what they've lost and have their new place's cover" {
   stacks = [
     stack(1, 1, 5, poor, :open),

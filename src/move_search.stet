@@ -10,9 +10,10 @@ const max_exact_stacks = 12
 // That many stacks have the most lists if there are three rows in each of four places.
 const max_exact_lists = 81
 
-pub fn search(problem: Problem) -> Trials {
-  claim identical(result.problem, problem)
+pub fn search(whole: Problem) -> Trials {
+  claim identical(result.problem, whole.in_play())
 
+  problem = whole.in_play()
   var trials = Trials(problem)
   if problem.stacks.size > max_exact_stacks { return improve(trials, plans_allowed(problem)) }
 

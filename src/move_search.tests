@@ -38,7 +38,7 @@ fn is_a_list(stacks: [Stack], ids: [Int]) -> Bool {
   (moved, staying) =
     (stacks.filter(each => ids.has(each.id)), stacks.filter(each => not ids.has(each.id)))
   moved.all(each => {
-    staying.any(other => stands_before(each, other))
+    staying.any(other => not other.is_doubted and stands_before(each, other))
       and staying.all(other => other.spot != each.spot and not stands_before(other, each))
   })
 }
@@ -241,4 +241,42 @@ test "two places are given up for one that takes less work than both" {
 test "one place is cleared instead of another, where there are too many lists to try them all" {
   untested = List.filled_by(60, at => stack(20 + at / 2, 1 + at % 2, 1, none))
   expect chosen_for_heifers(two_deep([(12, 9), (14, 10)]) + untested) == [111]
+}
+
+// ## Doubted hay
+
+test "a farm with doubted hay gets the best list, and many move that hay out of the way" {
+  set_time_limit(120s)
+  var movers = 0
+  for seed in 0..600 {
+    farm = if seed % 15 == 0 { crowded_farm(u64(seed)) } else { random_farm(u64(seed)) }
+    problem = random_problem(farm.with_doubts(u64(seed)), u64(seed))
+    found = audited_search(problem)
+    expect found == best_by_model(problem)
+    if problem.stacks.any(each => each.is_doubted and found.ids.has(each.id)) { movers += 1 }
+  }
+
+  expect movers > 50
+}
+
+test "a larger farm with doubted hay gets an allowed list too" (seed: u64) {
+  set_time_limit(120s)
+  problem = random_problem(recorded_farm(seed).with_doubts(seed), seed)
+  _ = audit(problem, improve(Trials(problem.in_play()), plans: 20))
+}
+
+test "doubted hay that's in nobody's way gets the list that discarding it would" (seed: u64) {
+  set_time_limit(120s)
+  farm = if each(true, false) { random_farm(seed) } else { crowded_farm(seed) }
+  problem = random_problem(farm.with_doubts_at_the_back(seed), seed)
+  discarded = Problem { ..problem, stacks: problem.stacks.filter(each => not each.is_doubted) }
+  expect audited_search(problem) == audited_search(discarded)
+}
+
+test "and it doesn't count toward the 12 stacks" {
+  doubted = List.filled_by(988, at => Stack { ..stack(20 + at, 1, 5, good), is_doubted: true })
+  problem = for_heifers(two_deep(List.filled(6, (3, 2))) + doubted)
+  found = search(problem)
+  expect found.problem.stacks.size == 12
+  expect audit(problem, found).ids == [101, 111, 121, 131, 141]
 }

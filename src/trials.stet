@@ -22,6 +22,8 @@ pub data Problem {
   max_bales: Room?,
 } where not @to.would_block(@stacks)
 
+pub fn Problem.in_play(self) -> Problem { Problem { ..self, stacks: clearing.in_play(@stacks) } }
+
 pub fn Problem.stacks_after(self, fronts: [Spot]) -> List<Stack> {
   clearing.after(@stacks, fronts, @to, @season.first.day_number())
 }
