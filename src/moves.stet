@@ -40,7 +40,7 @@ fn show_moves(reader: Reader, request: http.Request, asked: Question, terms: Ter
   last = asked.last_day(today)
   (place, records) = db.snapshot(tx => {
     place = error.found(tx.find<Place>(access.places(reader), terms.to_place_id))
-    (place, plans.load(edit tx, reader, today, last))
+    (place, plans.load(edit tx, reader, today, last, asked.without_cutting_id))
   })
 
   stacks = records.in_store.map(each => each.stack)

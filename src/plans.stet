@@ -6,6 +6,7 @@ import server/http
 import server/verbs { Verbs }
 import ./access { Reader }
 import ./calendar
+import ./cuttings { Cutting }
 import ./entries
 import ./fed_hay { Fed }
 import ./hay { InFeeders }
@@ -22,11 +23,15 @@ const max_days = 366
 
 type DaysLate = Int where 0 <= it <= max_days
 
-pub data Question is http.Query {
+pub data Question {
   grass_on: Date,
   days_late: DaysLate = 21,
   bought_dry_matter_lb: BoughtPounds = 1_000,
+  without_cutting_id: Int? = none,
 }
+
+// An empty `without_cutting_id` is refused, so that a slip can't put doubted hay back in the plan.
+pub Question is http.Query { null_is_none = false }
 
 pub fn Question.last_day(self, today: Date) -> Date {
   days = time.days_between(today, @grass_on) + @days_late
@@ -44,7 +49,17 @@ pub data Records {
   fed: List<Fed>,
 }
 
-pub fn load(edit tx: Tx, reader: Reader, today: Date, last: Date) -> Records {
+pub fn load(
+  edit tx: Tx,
+  reader: Reader,
+  today: Date,
+  last: Date,
+  without_cutting_id: Int?,
+) -> Records {
+  if without_cutting_id is some(id) {
+    _ = error.found(tx.find<Cutting>(access.cuttings(reader), id))
+  }
+
   fed_from = fed_hay.first_day(today)
   on_farm = tx.all<Herd>("select id, name from {access.herds(reader)} order by id")
   entered = tx.all<MonthlyNeed>("""
@@ -53,7 +68,8 @@ pub fn load(edit tx: Tx, reader: Reader, today: Date, last: Date) -> Records {
       and month between {fed_from.year_month()} and {last.year_month()}
     """)
   fed = entries.load_feedings(edit tx, reader, fed_from, today)
-  Records { today, last, in_store: stacks.load(edit tx, reader), on_farm, entered, fed }
+  in_store = stacks.load(edit tx, reader, doubted_cutting_id: without_cutting_id)
+  Records { today, last, in_store, on_farm, entered, fed }
 }
 
 fn Records.herd_ids(self) -> List<Int> { @on_farm.map(herd => herd.id.value) }
@@ -67,7 +83,7 @@ pub fn Records.in_feeders(self) -> InFeeders {
 fn show_plan(reader: Reader, request: http.Request, asked: Question) -> Plan {
   today = calendar.today()
   last = asked.last_day(today)
-  records = db.snapshot(tx => load(edit tx, reader, today, last))
+  records = db.snapshot(tx => load(edit tx, reader, today, last, asked.without_cutting_id))
   request.compute(() => {
     (in_feeders, season) = (records.in_feeders(), records.season())
     report.plan(records.in_store, in_feeders, records.on_farm, season, asked.bought_dry_matter_lb)

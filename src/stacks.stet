@@ -48,8 +48,8 @@ fn latest_analyses(edit tx: Tx, reader: Reader, stacks: sql.Rows<Stacks>) -> Map
   Map.of(latest, each => (each.cutting_id, each.analysis))
 }
 
-pub fn load(edit tx: Tx, reader: Reader) -> List<Named> {
-  load_from(edit tx, reader, access.stacks(reader).where("bales > 0"))
+pub fn load(edit tx: Tx, reader: Reader, doubted_cutting_id: Int? = none) -> List<Named> {
+  load_from(edit tx, reader, access.stacks(reader).where("bales > 0"), doubted_cutting_id)
 }
 
 // It takes in those that are now empty.
@@ -58,7 +58,12 @@ pub fn load_by_id(edit tx: Tx, reader: Reader, ids: [Int]) -> Map<Int, Stack> {
   Map.of(found, each => (each.stack.id, each.stack))
 }
 
-fn load_from(edit tx: Tx, reader: Reader, stacks: sql.Rows<Stacks>) -> List<Named> {
+fn load_from(
+  edit tx: Tx,
+  reader: Reader,
+  stacks: sql.Rows<Stacks>,
+  doubted_cutting_id: Int? = none,
+) -> List<Named> {
   analyses = latest_analyses(edit tx, reader, stacks)
   found = tx.all<Joined>("""
     select stack.*, cutting.name as cutting, place.name as place, cutting.bale_lb
@@ -76,6 +81,7 @@ fn load_from(edit tx: Tx, reader: Reader, stacks: sql.Rows<Stacks>) -> List<Name
       bale_lb: each.bale_lb,
       exposure: each.stored.exposure(),
       analysis: analyses.get(each.stored.cutting_id),
+      is_doubted: each.stored.cutting_id == doubted_cutting_id,
     }
 
     Named { stack, cutting: each.cutting, place: each.place }
