@@ -296,3 +296,28 @@ test "so it is on the first farms that have something to move" {
   set_time_limit(120s)
   expect follow_on_random_farm(each(1, 2, 3, 4, 7, 11, 13, 14))
 }
+
+// Returns whether the list moved any of the doubted hay.
+fn follow_without_a_cutting(seed: u64) -> Bool {
+  var rng = random.new(seed), moves_it = false
+  with_cuttings(() => {
+    add_random_farm(edit rng)
+    (cutting, name) = [(good, "Good"), (poor, "Poor")][rng.below(2)]
+    question = "grass_on=2027-02-10&days_late=0&without_cutting_id={cutting}"
+    list = ask("moves_per_bale=1000", question: question)
+    follow(list, question: question)
+    moves_it = list.contains("\"cutting\":\"{name}\"")
+  })
+
+  moves_it
+}
+
+test "so it is without a cutting that's doubted" (seed: u64) {
+  set_time_limit(120s)
+  _ = follow_without_a_cutting(seed)
+}
+
+test "so it is on the first farms that have to move the doubted hay" {
+  set_time_limit(120s)
+  expect follow_without_a_cutting(each(1, 2, 3, 6, 9, 10))
+}

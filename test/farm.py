@@ -75,6 +75,9 @@ class Farm:
             else:
                 assert self.send("POST", "/stacks", stack)[0] == 409
 
+    def most_stacked_cutting(self):
+        return collections.Counter(stack["cutting_id"] for stack in self.stacks.values()).most_common(1)[0][0]
+
     def set_needs(self, head):
         rng = self.rng
         for herd in range(1, 51):

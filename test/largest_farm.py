@@ -12,23 +12,25 @@ from farm import TOKEN, Farm, baled_on, year_plan
 farm = Farm(int(os.environ["PORT"]), random.Random(1))
 
 
-def plan():
+def plan(without=None):
     started = time.monotonic()
-    found = farm.call("GET", year_plan)
+    found = farm.call("GET", year_plan + (f"&without_cutting_id={without}" if without else ""))
+    doubted = {stack_id for stack_id, stack in farm.stacks.items() if stack["cutting_id"] == without}
     print(f"{time.monotonic() - started:.2f} s, {len(found['feedings'])} feedings,",
           f"{found['bales_for_sale']} to sell, {found['bales_to_buy']} to buy", flush=True)
     assert len(found["stacks"]) == 1000 and not found["missing_needs"]
-    check_no_hay_is_idle(found)
+    assert all(line["unused"] == line["bales"] for line in found["stacks"] if line["id"] in doubted)
+    check_no_hay_is_idle(found, doubted)
     check_counts(found)
     check_purchases(found)
     return found
 
 
-def check_no_hay_is_idle(found):
+def check_no_hay_is_idle(found, doubted):
     """Hay that's left unused is too poor, or still blocked, on the day when a purchase is needed."""
     quality = {stack["id"]: stack["quality"] for stack in farm.call("GET", "/stacks")["stacks"]}
     for stack in found["stacks"]:
-        if not stack["unused"] or stack["stays_blocked"]:
+        if not stack["unused"] or stack["stays_blocked"] or stack["id"] in doubted:
             continue
         days_blocked = [feeding["day"] for feeding in found["feedings"]
                         if feeding["place"] == stack["place"] and feeding["row"] < stack["row"]]
@@ -145,6 +147,7 @@ try:
     assert plan()["bales_for_sale"] > 0
     farm.set_needs(head=85)
     assert plan()["bales_to_buy"] > 0
+    assert plan(without=farm.most_stacked_cutting())["bales_to_buy"] > 0
 finally:
     server.terminate()
     server.wait()

@@ -10,8 +10,7 @@ from farm import TOKEN, Farm, year_plan
 farm = Farm(int(os.environ["PORT"]), random.Random(1))
 
 
-def ask():
-    path = farm.add_side_lot()
+def ask(path):
     started = time.monotonic()
     promised = farm.call("GET", path)
     print(f"{time.monotonic() - started:.2f} s, {promised['bales_to_move']} to move,",
@@ -29,6 +28,16 @@ def record(move):
     farm.call("POST", f"/stacks/{move['stack_id']}/move", {"place_id": farm.side_lot, "bales": move["bales"]})
 
 
+def follow(more=""):
+    promised = ask(moves_path + more)
+    for move in promised["moves"]:
+        record(move)
+
+    planned = farm.call("GET", year_plan + more)
+    for name in ["bales_to_buy", "to_buy", "bales_for_sale", "bales_reserved_for_calving", "missing_needs"]:
+        assert planned[name] == promised[name], name
+
+
 server = subprocess.Popen(
     [os.environ["PROGRAM"]], env={**os.environ, "FARMER_TOKEN": TOKEN}, stderr=subprocess.DEVNULL)
 try:
@@ -39,13 +48,11 @@ try:
     farm.stack_hay(places=30)
     farm.set_needs(head=95)
 
-    promised = ask()
-    for move in promised["moves"]:
-        record(move)
+    moves_path = farm.add_side_lot()
+    follow()
 
-    planned = farm.call("GET", year_plan)
-    for name in ["bales_to_buy", "to_buy", "bales_for_sale", "bales_reserved_for_calving", "missing_needs"]:
-        assert planned[name] == promised[name], name
+    # Its stacks now block rows that the herds would have eaten their way to.
+    follow(f"&without_cutting_id={farm.most_stacked_cutting()}")
 finally:
     server.terminate()
     server.wait()
