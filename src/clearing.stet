@@ -20,6 +20,14 @@ fn order_of(stack: Stack) -> (Int, Int, Int) { (stack.spot.place_id, stack.spot.
 
 // Leaves out the doubted stacks that have no trusted hay behind them, as if they were discarded.
 pub fn in_play(stacks: [Stack]) -> List<Stack> {
+  claim every stack in result { stacks.has(stack) }
+
+  // Only doubted hay is left out, and never any that's in front of what's kept.
+  claim every stack in stacks {
+    result.has(stack)
+      or (stack.is_doubted and result.all(kept => not stack.spot.is_in_front_of(kept.spot)))
+  }
+
   stacks.filter(stack => {
     not stack.is_doubted
       or stacks.any(other => not other.is_doubted and stack.spot.is_in_front_of(other.spot))

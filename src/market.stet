@@ -10,13 +10,16 @@ import ./weights { Balance, Pounds, bales_for }
 import ./yard { Draw, Yard, bales_taken }
 
 // No bale is both fed and sold, and whatever stands in front of one that's sold is fed or sold too.
+// None that's doubted is sold.
 pub spec fn can_be_sold(yard: Yard, sale: [Bales]) -> Bool {
   sale.size == yard.stacks.size and every at, stack in yard.stacks {
-    sale[at] + bales_taken(yard.draws, at) <= stack.bales and every front, other in yard.stacks {
-      if sale[at] > 0 and other.spot.is_in_front_of(stack.spot) {
-        sale[front] + bales_taken(yard.draws, front) == other.bales
+    sale[at] + bales_taken(yard.draws, at) <= stack.bales
+      and (not stack.is_doubted or sale[at] == 0)
+      and every front, other in yard.stacks {
+        if sale[at] > 0 and other.spot.is_in_front_of(stack.spot) {
+          sale[front] + bales_taken(yard.draws, front) == other.bales
+        }
       }
-    }
   }
 }
 

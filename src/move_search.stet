@@ -13,6 +13,12 @@ const max_exact_lists = 81
 pub fn search(whole: Problem) -> Trials {
   claim identical(result.problem, whole.in_play())
 
+  // No hand is sent behind a stack that was left out.
+  claim clearing.can_be_followed(
+    clearing.to_move(result.problem.stacks, result.best.fronts),
+    whole.stacks,
+  )
+
   problem = whole.in_play()
   var trials = Trials(problem)
   if problem.stacks.size > max_exact_stacks { return improve(trials, plans_allowed(problem)) }

@@ -109,6 +109,7 @@ spec fn are_the_stacks(lines: [StackPlan], yard: Yard, today: Int) -> Bool {
       and line.for_calving + line.for_other_herds + line.for_sale + line.unused == stack.bales
       and line.for_sale >= 0
       and line.unused >= 0
+      and line.is_tested == (stack.analysis is not none)
       and if line.sell_from is some(day) {
         line.for_sale > 0 and market.is_freed_on(yard, at, day.day_number(), today)
       } else {
@@ -117,6 +118,16 @@ spec fn are_the_stacks(lines: [StackPlan], yard: Yard, today: Int) -> Bool {
       and every front, other in yard.stacks {
         if line.for_sale > 0 and other.spot.is_in_front_of(stack.spot) { lines[front].unused == 0 }
       }
+  }
+}
+
+spec fn leave_doubted_unused(lines: [StackPlan], in_store: [Named]) -> Bool {
+  lines.size == in_store.size and every at, each in in_store {
+    line = lines[at]
+    if each.stack.is_doubted {
+      (line.for_calving, line.for_other_herds, line.for_sale) == (0, 0, 0)
+        and line.unused == each.stack.bales
+    }
   }
 }
 
@@ -172,6 +183,12 @@ pub fn plan(
   ) by {
     feeding.spares_the_first_day(planned, season.first.day_number())
   }
+
+  // No doubted bale is fed, reserved or offered for sale.
+  claim leave_doubted_unused(result.stacks, in_store)
+  claim result.feedings.all(feeding => {
+    in_store.any(each => each.stack.id == feeding.stack_id and not each.stack.is_doubted)
+  })
 
   // If anything is for sale, the feedings leave no herd hungry on any day, and no month is left
   // out.
@@ -284,6 +301,7 @@ fn herd_name(on_farm: [Herd], id: Int) -> Text {
 fn plan_stacks(in_store: [Named], schedule: Schedule, season: Season) -> List<StackPlan> {
   proved require schedule.yard.stacks == in_store.map(each => each.stack)
   claim are_the_stacks(result, schedule.yard, season.first.day_number())
+  claim leave_doubted_unused(result, in_store)
   claim every at, bales in market.for_sale(schedule, season) { result[at].for_sale == bales }
   claim if result.any(line => line.for_sale > 0) {
     schedule.shortages.is_empty() and season.gaps.is_empty()
@@ -292,6 +310,10 @@ fn plan_stacks(in_store: [Named], schedule: Schedule, season: Season) -> List<St
   (yard, today) = (schedule.yard, season.first.day_number())
   for_sale = market.for_sale(schedule, season)
   for_calving = fed_for_calving(yard)
+  prove every at, stack in yard.stacks {
+    if stack.is_doubted { bales_taken(yard.draws, at) == 0 and for_calving[at] == 0 }
+  }
+
   List.filled_by(in_store.size, at => {
     stack = in_store[at].stack
     StackPlan {
