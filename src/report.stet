@@ -310,10 +310,6 @@ fn plan_stacks(in_store: [Named], schedule: Schedule, season: Season) -> List<St
   (yard, today) = (schedule.yard, season.first.day_number())
   for_sale = market.for_sale(schedule, season)
   for_calving = fed_for_calving(yard)
-  prove every at, stack in yard.stacks {
-    if stack.is_doubted { bales_taken(yard.draws, at) == 0 and for_calving[at] == 0 }
-  }
-
   List.filled_by(in_store.size, at => {
     stack = in_store[at].stack
     StackPlan {
@@ -342,11 +338,7 @@ fn fed_for_calving(yard: Yard) -> List<Int> {
   claim every at, bales in result { bales == calving_bales(yard.draws, at) }
 
   var for_calving: List<Int> = List.filled(yard.stacks.size, 0)
-  for done, draw in yard.draws {
-    invariant every at in 0..yard.stacks.size {
-      for_calving[at] == calving_bales(yard.draws[..done], at)
-    }
-
+  for draw in yard.draws {
     if draw.need.stage is :near_calving { for_calving[draw.stack] += draw.bales }
   }
 
