@@ -53,7 +53,7 @@ Every call but `GET /healthz` takes a bearer token. The farmer may do everything
 | `POST /stacks/:id/sell` | farmer | The same |
 | `GET /entries`, `POST /entries/:id/undo` | hand, or the farmer for a sale | The record of those five, newest first |
 | `GET /stacks` | | The nourishment left in each stack, today or on a later `day` |
-| `GET /plan` | | `grass_on`, and optionally `days_late` (21) and `bought_dry_matter_lb` (1,000 a bale) |
+| `GET /plan` | | `grass_on`, and optionally `days_late` (21), `bought_dry_matter_lb` (1,000 a bale) and `without_cutting_id` |
 | `GET /moves` | | The same, `to_place_id`, and optionally `moves_per_bale` (10, from 1 to 1,000) and `max_bales` (no limit) |
 
 A place is one line of rows, with row 1 in front. Rows that can each be reached go in separate places, or share a row number. TDN is total digestible nutrients, which measures energy.
@@ -64,7 +64,10 @@ A plan starts from what's in each herd's feeder, by the feedings recorded for to
 
 `GET /moves` says which front rows to move today to row 1 of `to_place_id`, under that place's cover. `moves_per_bale` is how many bales' moving costs as much as buying one, and `max_bales` is the room that's there. A place with hay in any row but 1 gets 409. The reply has `moves`, `bales_to_move` and `bales_to_buy_before`, and from the plan after the moves, `bales_to_buy`, `to_buy`, `bales_for_sale`, `bales_reserved_for_calving` and `missing_needs`. Asking records nothing. The hands record each line in order, by `POST /stacks/:id/move` with that place and the line's `bales`.
 
+`without_cutting_id` names one cutting that's doubted, on either route. None of its bales is then fed, reserved or offered for sale. A plan still lists its stacks, with every bale `unused`, and what was fed from it still counts in the feeders. An unknown cutting gets 404, and a value that's empty or isn't a whole number gets 400.
+
 ## Limits
+- **A doubted cutting still blocks the rows behind it,** since its bales are still there. So the answer is only the one that discarding it would give if no other hay is behind it. `GET /moves` may say to move it.
 - **A list of moves is only sure to be the best with up to 12 stacks that have hay in them.** On a larger farm it's still allowed, and is empty or costs less than moving nothing. The last section says how near it comes.
 - **Hay that's put out several days ahead counts for less than it is,** since no more than one recorded bale is carried overnight. A bale that was fed over 30 days ago counts for nothing.
 - **A bale may go out early,** as the last resort, if the plan finds no other way to feed hay that would stand idle beside a hungry herd. Fewer than 1 in 100 generated farms needed this, and one put out 136 bales early.
@@ -82,20 +85,21 @@ The numbers are those of the rules in NOTES.md.
 - Each month of each herd is planned as it was entered, or is in `missing_needs` because it wasn't entered. Listing a plan's months, and their first and last days, is left to the standard library, and is only tested here.
 - Nothing is for sale if any herd is hungry on any day, or a month is missing (1). No bale is both fed and sold, and whatever is in front of a bale for sale is fed or sold too.
 - Each stack's counts add up to its bales, `for_calving` is what's fed from it to herds near calving, and the three totals are the sums of their lines. `sell_from` is the day of the last feeding from a row in front, or today if there's none.
+- No bale of a doubted stack is fed, reserved or offered for sale, and its line has every bale `unused` (16). A line's `is_tested` is as it really is. That the doubted stacks are just those of the cutting that was named is only tested.
 - No bale is put out before it's needed, except in the last resort, which is under Limits below. Then it only goes to a herd that rationing had left short on an earlier day, and no herd gets more in a day than an empty feeder would need. On how many days that happens isn't proved.
 
 **Proved of the feeders that a plan starts from** (12):
 - No more is counted in one than the herd was recorded as fed since some day, less what it has needed since then. That no less is counted than NOTES.md says, and that poor hay is left out, is only tested. So is handing those feeders to the plan.
 
 **Proved of weathering** (6):
-- Hay loses what NOTES.md says under each cover, and the pounds that a plan counts in a bale are never more than it has, or as much as 0.001 lb less. A stack's dry matter is right to the pound.
+- Hay loses what NOTES.md says under each cover, and the pounds that a plan counts in a bale are never more than it has, or as much as 0.001 lb less. It counts none in one that's untested or doubted. A stack's dry matter is right to the pound.
 - A move never gives back what a bale has lost, hay never improves with time, and better cover means less loss on every later day, until the bale would have been wholly spoiled.
 - When bales are stacked or moved, the handler gives the new stack all that they had lost by that day. The proof stops at the SQL that reads the old stack or the cutting, and stores the new stack.
 
 **Proved of a list of moves,** on a farm of any size. These proofs also start from the records once they've been read. The empty list would meet them all, so finding a good one is only tested.
-- Each stack in it comes after all that stood in front of it, and the place where they're set down has no hay behind row 1 (14).
+- Each stack in it comes after all that stood in front of it, doubted or not, and the place where they're set down has no hay behind row 1 (14).
 - It moves no more than `max_bales`, and is empty or costs less than moving nothing. The plan after it buys no more than today's, and its herds near calving lack no more pounds (15). That's of the search's own counts. That they're the reply's `bales_to_buy` and today's plan's figures is only tested.
-- Its five figures from the plan after the moves are those of a whole plan, from the same feeders, for the stacks as src/clearing.stet says that the moves leave them (13). That recording the moves leaves just those stacks is only tested.
+- Its five figures from the plan after the moves are those of a whole plan, from the same feeders, for the stacks as src/clearing.stet says that the moves leave them (13). That recording the moves leaves just those stacks is only tested. Those stacks leave out any doubted ones that have no other hay behind them, and that this changes no figure is only tested too.
 
 **Checked on every call:**
 - No herd is hungry after a herd at a less needy stage has had hay that would suit it (1). The plan reserves more and starts again until that holds.
@@ -106,14 +110,15 @@ The numbers are those of the rules in NOTES.md.
 - The database refuses any write after which a stack's count disagrees with its entries (7), or that changes a stack's weathering. It also refuses a stacking or a move whose new stack doesn't start with what its hay had lost (6).
 
 **Only tested:**
-- `bales_to_buy_if_unblocked`, `stays_blocked`, `is_tested`, the order of `to_buy`, and the names in a plan. Also which hay is spare when some is untested or wholly spoiled, and how much is kept back when a sale is trimmed.
+- `bales_to_buy_if_unblocked`, `stays_blocked`, the order of `to_buy`, and the names in a plan. Also which hay is spare when some is untested, doubted or wholly spoiled, and how much is kept back when a sale is trimmed.
+- That doubting hay with no other hay behind it gives the plan and the list of moves that discarding it would, and that what was fed from it still counts.
 - That a herd doesn't lose its hay to one that's as needy, or by way of a third (1). On farms with no rows, weather or part-eaten bales, each stage is tested to lack the least that it could. With those, it may lack more.
 - That early bales are rare, and never put a herd two bales ahead.
 - That up to 12 stacks get the best list of moves, against a model that tries every set of stacks. Also that a list clears whole rows with hay behind them, its order across places, and its lines' names, rows and bales.
 - Reading the records from the database, the date in Iowa, a new stack's cover, the TDN and protein in `GET /stacks`, and the JSON.
 - Roles (8), tokens, hands who record at once, retries and crashes (7).
 
-The tests follow whole plans on paper, with separate arithmetic: 3,000 small farms, 500 that have up to 60 stacks and a year of monthly records, and one that fills every quota, through the built server. Of the small farms, 2,000 are followed again with hay in their feeders, and the largest again after a month of feedings. Random records of feedings are also sent to the server, and each feeder is worked out on paper. Lists of moves are recorded through the server, on random farms and on one that fills every quota, and the next plan is compared with what was promised.
+The tests follow whole plans on paper, with separate arithmetic: 3,000 small farms, 500 that have up to 60 stacks and a year of monthly records, and one that fills every quota, through the built server. Of the small farms, 2,000 are followed again with hay in their feeders, and 1,000 with doubted hay. The largest is followed again after a month of feedings, and then without a cutting. Random records of feedings are also sent to the server, and each feeder is worked out on paper. Lists of moves are recorded through the server, on random farms and on one that fills every quota, and the next plan is compared with what was promised.
 
 ## How long a plan takes
 Rationing is proved to run the days at most 140 times (9). But a plan may ration many times, to give out idle hay or to trim a sale, so its whole time is only measured. A request that takes over 30 seconds gets 504 and no plan. These are from one machine:
