@@ -67,6 +67,8 @@ A plan starts from what's in each herd's feeder, by the feedings recorded for to
 `without_cutting_id` names one cutting that's doubted, on either route. None of its bales is then fed, reserved or offered for sale. A plan still lists its stacks, with every bale `unused`, and what was fed from it still counts in the feeders. An unknown cutting gets 404, and a value that's empty or isn't a whole number gets 400.
 
 ## Limits
+- **Cows near calving can still go short because another herd got hay,** against rule 1. A less needy herd may be given what one calving herd could have eaten, which then eats another's. That's bug 1 in REVIEWS.md.
+- **A later plan may ask for hay, even if every plan was followed.** Each is made afresh. After selling all that's offered, it's often a few bales, and once in a while dozens. That's bug 2 in REVIEWS.md.
 - **A doubted cutting still blocks the rows behind it,** since its bales are still there. So the answer is only the one that discarding it would give if no other hay is behind it. `GET /moves` may say to move it.
 - **A list of moves is only sure to be the best with up to 12 stacks that have hay in them.** On a larger farm it's still allowed, and is empty or costs less than moving nothing. The last section says how near it comes.
 - **Hay that's put out several days ahead counts for less than it is,** since no more than one recorded bale is carried overnight. A bale that was fed over 30 days ago counts for nothing.
@@ -78,57 +80,61 @@ A plan starts from what's in each herd's feeder, by the feedings recorded for to
 ## What's proved, and what's tested
 The numbers are those of the rules in NOTES.md.
 
-**Proved of a plan,** for any stacks, needs and feeders. The proofs start from the records once they've been read, and end at the reply's fields, before it's written as JSON. They don't show that a plan is finished.
+Each proof of a plan or a list of moves is about one answer. It doesn't cover a later day's plan, or show that the answer ever comes. Reading the records and the question, handing them to the proved code, and writing the JSON are only tested. So is working out a plan's last day from `grass_on` and `days_late`.
+
+**Proved of a plan,** for any stacks, needs and feeders:
 - It feeds whole bales that are there, in the order of their days, and never from a row with hay still in front of it. The hay is tested, and as good as the herd needs (2, 3).
-- On each day of each need, the herd has enough, or what it lacks is in `to_buy`, at the right quality and with a `needed_by` that's no later. That's just the bales that it lacks, rounded up for each spell in which it needs that quality (4, 10). src/feeders.stet defines what a herd has on a day, from just the plan's feedings and what its feeder starts with.
-- No herd is given a bale today that it doesn't need after what's counted in its feeder, even in the last resort (11).
-- Each month of each herd is planned as it was entered, or is in `missing_needs` because it wasn't entered. Listing a plan's months, and their first and last days, is left to the standard library, and is only tested here.
+- On each day, each herd has enough from its feeder and the plan's feedings, or what it lacks is in `to_buy`, at the right quality and in time (4). src/feeders.stet defines what a herd has on a day.
+- `to_buy` is just what the herds lack under this plan, rounded up for each unbroken run of days on which a herd needs the same quality (10). Another feeding order might need less.
+- No herd is given a bale today that it doesn't need after what's counted in its feeder (11).
+- No bale goes out early on a later day either, except in the last resort that's under Limits above. Then it's only for a herd that the plan's first try had left short on an earlier day, and no herd gets more in a day than an empty feeder would need. On how many days that happens isn't proved.
+- Each month's need is planned as it was entered, and `missing_needs` has just the months that weren't entered. That a month with a `head` of 0 gets no hay is only tested, and so is finding the months and their days.
 - Nothing is for sale if any herd is hungry on any day, or a month is missing (1). No bale is both fed and sold, and whatever is in front of a bale for sale is fed or sold too.
 - Each stack's counts add up to its bales, `for_calving` is what's fed from it to herds near calving, and the three totals are the sums of their lines. `sell_from` is the day of the last feeding from a row in front, or today if there's none.
 - No bale of a doubted stack is fed, reserved or offered for sale, and its line has every bale `unused` (16). A line's `is_tested` is as it really is. That the doubted stacks are just those of the cutting that was named is only tested.
-- No bale is put out before it's needed, except in the last resort, which is under Limits below. Then it only goes to a herd that rationing had left short on an earlier day, and no herd gets more in a day than an empty feeder would need. On how many days that happens isn't proved.
 
 **Proved of the feeders that a plan starts from** (12):
-- No more is counted in one than the herd was recorded as fed since some day, less what it has needed since then. That no less is counted than NOTES.md says, and that poor hay is left out, is only tested. So is handing those feeders to the plan.
+- No more is counted in one than the herd was recorded as fed since some day, less what it has needed since then. That no less is counted than NOTES.md says is only tested. So is the quality of what's counted, and that poor hay is left out.
 
 **Proved of weathering** (6):
-- Hay loses what NOTES.md says under each cover, and the pounds that a plan counts in a bale are never more than it has, or as much as 0.001 lb less. It counts none in one that's untested or doubted. A stack's dry matter is right to the pound.
+- Hay loses what NOTES.md says under each cover.
+- A plan counts the sound dry matter in a bale, rounded down to 0.001 lb, and counts none in one that's untested or doubted. The formula for a whole stack's dry matter is right to the pound.
 - A move never gives back what a bale has lost, hay never improves with time, and better cover means less loss on every later day, until the bale would have been wholly spoiled.
-- When bales are stacked or moved, the handler gives the new stack all that they had lost by that day. The proof stops at the SQL that reads the old stack or the cutting, and stores the new stack.
+- When bales are stacked or moved, the new stack starts with all that they had lost by that day. The SQL that reads and stores that isn't proved, and nor is it that hay weathers as in the open until it's stacked. The database checks both, as below.
 
-**Proved of a list of moves,** on a farm of any size. These proofs also start from the records once they've been read. The empty list would meet them all, so finding a good one is only tested.
+**Proved of a list of moves,** on a farm of any size. The empty list would meet all of these, so finding a good one is only tested.
 - Each stack in it comes after all that stood in front of it, doubted or not, and the place where they're set down has no hay behind row 1 (14).
-- It moves no more than `max_bales`, and is empty or costs less than moving nothing. The plan after it buys no more than today's, and its herds near calving lack no more pounds (15). That's of the search's own counts. That they're the reply's `bales_to_buy` and today's plan's figures is only tested.
-- Its five figures from the plan after the moves are those of a whole plan, from the same feeders, for the stacks as src/clearing.stet says that the moves leave them (13). That recording the moves leaves just those stacks is only tested. Those stacks leave out any doubted ones that have no other hay behind them, and that this changes no figure is only tested too.
+- It moves no more than `max_bales`, and is empty or costs less than moving nothing. By the search's own counts, it leaves no more to buy than moving nothing would, and the herds near calving lack no more pounds (15). That those counts match the reply's `bales_to_buy`, and today's `GET /plan`, is only tested.
+- What it promises to buy, sell and reserve, and its `missing_needs`, are those of a real plan for the stacks that it expects the moves to leave (13). That recording the moves leaves just those stacks is only tested. So is that it's safe to leave out doubted stacks with no other hay behind them.
 
 **Checked on every call:**
-- No herd is hungry after a herd at a less needy stage has had hay that would suit it (1). The plan reserves more and starts again until that holds.
+- No herd is hungry after a herd at a less needy stage has had hay that would suit it. The plan reserves more and starts again until that holds. This is only part of rule 1: a herd can still lose its hay to one that's as needy, or by way of a third (see Limits).
 - A herd is hungry on a day only if every stack that suits it, and that nothing blocks that morning, is fed out by the end of the plan (5). The same goes for the plan behind `bales_to_buy_if_unblocked`. The plan hands out what's left until that holds, and never so that the neediest stage it affects lacks more than before. That it always gets there is only tested.
 - Those two checks read a list of shortages, which is proved to have every hungry day and no other.
-- If all that's offered were sold today, today's plan would have nothing to buy. If no herd is hungry and no month is missing, all the spare hay is offered, unless selling it would break that.
+- If all that's offered were sold today, today's plan would have nothing to buy. A later day's plan may still ask for hay (see Limits). If no herd is hungry and no month is missing, all the spare hay is offered, unless selling it would break that.
 - No herd has two needs on one day, which the proofs rely on.
 - The database refuses any write after which a stack's count disagrees with its entries (7), or that changes a stack's weathering. It also refuses a stacking or a move whose new stack doesn't start with what its hay had lost (6).
 
 **Only tested:**
 - `bales_to_buy_if_unblocked`, `stays_blocked`, the order of `to_buy`, and the names in a plan. Also which hay is spare when some is untested, doubted or wholly spoiled, and how much is kept back when a sale is trimmed.
 - That doubting hay with no other hay behind it gives the plan and the list of moves that discarding it would, and that what was fed from it still counts.
-- That a herd doesn't lose its hay to one that's as needy, or by way of a third (1). On farms with no rows, weather or part-eaten bales, each stage is tested to lack the least that it could. With those, it may lack more.
+- That each stage lacks the least that it could (1), but only on farms with no rows, weather or part-eaten bales. On others it may lack more, even if it's near calving.
 - That early bales are rare, and never put a herd two bales ahead.
 - That up to 12 stacks get the best list of moves, against a model that tries every set of stacks. Also that a list clears whole rows with hay behind them, its order across places, and its lines' names, rows and bales.
-- Reading the records from the database, the date in Iowa, a new stack's cover, the TDN and protein in `GET /stacks`, and the JSON.
+- The date in Iowa, a new stack's cover, and all of `GET /stacks` but the formulas for weathering and dry matter.
 - Roles (8), tokens, hands who record at once, retries and crashes (7).
 
 The tests follow whole plans on paper, with separate arithmetic: 3,000 small farms, 500 that have up to 60 stacks and a year of monthly records, and one that fills every quota, through the built server. Of the small farms, 2,000 are followed again with hay in their feeders, and 1,000 with doubted hay. The largest is followed again after a month of feedings, and then without a cutting. Random records of feedings are also sent to the server, and each feeder is worked out on paper. Lists of moves are recorded through the server, on random farms and on one that fills every quota, and the next plan is compared with what was promised.
 
 ## How long a plan takes
-Rationing is proved to run the days at most 140 times (9). But a plan may ration many times, to give out idle hay or to trim a sale, so its whole time is only measured. A request that takes over 30 seconds gets 504 and no plan. These are from one machine:
+A plan's time (9) is only measured. Reserving hay for the neediest herds is proved to go through the days at most 140 times, but a plan may do that over and over, to give out idle hay or to trim a sale. A request that takes over 30 seconds gets 504 and no plan. These are from one machine:
 
 | Farms | Build | Median | Slowest |
 |-|-|-|-|
 | 150 that fill every quota, planned for a year (`slow/plan_times.py --release`) | release | 1.9 s | 8.2 s |
 | The same (`slow/plan_times.py`) | `stet run` | 5.4 s | 26.5 s |
 
-Those times vary by half from one run to the next. One of those farms sometimes gets 504 under `stet run`, so use a release for a farm of that size.
+Those times vary by half from one run to the next. One of those farms sometimes gets 504 under `stet run`, so use a release for a farm of that size. Even a release gets 504 on some other farms of that size, and takes 100 s over a list of moves. That's bug 3 in REVIEWS.md.
 
 Of about 5,000 more varied farms of that size, on optimized code, the slowest took 4.5 s. Of 100,000 with up to 60 stacks, 10 herds and 200 days, it took 0.25 s.
 
