@@ -82,3 +82,45 @@ Each of these was tried, and could cost hay or money. All but the last are named
 - 600 random farms through the server, with a doubted cutting, feeders, and untested or spoiled hay. 97 had moves, which were recorded, and the next plan always had the figures that were promised (13 to 16).
 - Writes by plain SQL to the entries alone, which the database refused (7).
 - Tens of thousands of generated farms that fill every quota, given straight to the planner. None made it panic.
+
+## 2027-01-09, a second review, of 3ea24bd
+The code is the same as in the review above, so its three bugs stand, and weren't tried again. This one mostly changed one thing on a small farm, and compared the two plans. It found two more bugs, which are like bug 2 but need no day to pass and no feeding.
+
+Each case was seen through a release, with the hay and the notation of the review above. The question is `GET /plan?grass_on=2027-04-01`, so the grass is 21 days late. A herd needs 50/7 on maintenance, 55/9 near calving, 57/10 growing and 59/11 nursing. Stacks are given in the order of entry. The counts are from a million generated farms of 2 to 6 stacks and up to 3 herds, given straight to the planner, of which 269,363 had nothing to buy.
+
+### Bug 4: put a tarp on a row, and 150 bales for sale become 47 to buy
+**Input.** One herd of 80 is on maintenance in January, near calving in February and March, and nursing in April. An open place has 115 bales of 62/11 in row 1, and 201 of 61/10 in row 2. A tarped place has 49 of 62/11. The plan offers 150. Tarp the front row as NOTES.md says, by `POST /stacks/1/move` with `{"place_id":1,"row":1,"bales":115,"cover":"tarp"}`, and ask again.
+
+**Right answer.** Nothing to buy, and 152 for sale. That's what the program says of the very same farm if the 115 were under the tarp when they were first entered. By SPEC.md, cover only slows a bale's losses.
+
+**What it did.** It offers none and buys 47, of which 46 are needed today. The herd gets none of the farm's 365 bales until February, though all of them suit it, and 201 are left unused. `GET /moves` says to haul the 115 that were just tarped. Entering the three stacks with the tarped 115 last gives the same plan, with no move at all. On 1,210 of the farms with nothing to buy, tarping one stack led to buying over 10 bales. That count includes the first gap below.
+
+An easier question can get such an answer too. In both of these the right answer is nothing to buy, since the plan for the harder question already feeds every herd.
+- **Grass on time buys 54, and grass 21 days late buys none.** The stacks are 108 of 57/10 in row 1 of one shed, 83 of 57/10 in another shed, and then 4 of 61/13 and 118 of 55/9 in the first shed's rows 2 and 3. There are 40 growing, and 80 that are on maintenance until they're near calving in March and April. With `days_late=0` it buys 54 by 2027-02-02, and leaves the 118 unused. This is rare, at 18 farms.
+- **With all the hay it buys 63, and without a cutting it offers 8.** The stacks are 26 of 53/7 in a shed's row 1; 30 of 62/11, 54 of 53/9 and 7 of 63/12 in a tarped place's rows 1 to 3; 11 of 62/11 in the shed's row 2; and 49 of 62/11 in the tarped row 4. There are 50 on maintenance, which are near calving in April. `without_cutting_id` names the 53/7. On 68 farms, doubting a cutting took a purchase of over 10 bales to none.
+
+### Bug 5: sell just what the plan says can go today, and it says to buy for cows near calving
+**Input.** One herd of 60 is on maintenance in January and February, and near calving in March and April. A shed has 39 bales of 54/7 in row 1, and 93 of 55/9 in row 2. A tarped place has 44 of 53/8 in row 1, and 65 of 55/9 in row 2. The plan offers 84, but only 5 of the 53/8 have today as their `sell_from`. Sell those 5, and ask again.
+
+**Right answer.** Nothing to buy, and the other 79 for sale. The farmer did just what the plan said, and all of its feedings can still be made. README.md's check is of a sale of everything today, which can't be done while some of it is behind a row.
+
+**What it did.** It offers none, and buys 15 for the cows near calving, by 2027-04-12. The 93 that suit them stay blocked behind one bale.
+
+It can follow a large sale too. The stacks are 318 of 59/10 in row 1 of one shed, 227 of 59/10 and 279 of 59/12 in another shed's rows 1 and 2, and 68 of 61/13 in the first shed's row 2. There are 100 near calving, which are nursing in March and April, and 90 on maintenance. The plan offers 398. Sell the 183 that can go today, and it buys 63 and leaves 279 unused. On 33 farms, selling what could go today led to buying over 10 bales.
+
+### Gaps for the owner to decide
+- **One bale in the way can cost a hundred, and nothing says that it's only one.** There are 90 head, on maintenance in January and February and then near calving. A place has 117 tarped bales of 54/10 in front of 326 open ones of 63/11. One of the 117 is left on March 1, so the plan buys 117, and `GET /moves` says to move all 117 today. Discard one, and the plan offers 199. Should a list be able to move just what would be left?
+- **A row that another herd opens during the day is too late for a needier herd.** Rule 5 allows this, by "that morning". A shed has 1 bale of 50/7 in front of 600 of 60/12, for 100 near calving and 40 on maintenance. The plan feeds that bale to the 40 today, but gives the 100 nothing today, buys 3 and offers none. Once the bale is recorded as fed, it offers 237.
+- **A feed test can't be taken back.** One that's entered on the wrong cutting makes untested hay count for good, and 100 such bales went to cows near calving. A later test with the lowest values stops that, but then all 100 are offered for sale. No route corrects a cutting's `baled_on` either.
+- **Deleting a herd can't be undone, and the adviser may do it.** Its needs and its name can no longer be read, and its hay is for sale at once: 260 bales that were reserved for calving.
+- **A need takes a fraction for a percentage,** though a feed test refuses one. With `min_tdn_percent` 0.6 and `min_protein_percent` 0.1, cows near calving got hay of 45/5, and all of the 60/12 was offered for sale.
+
+### Tried, with nothing found
+- Two servers on one database, with 300 keyed feedings each sent twice, while the database's connections were cut 165 times. Each counted once.
+- Races for the quotas of herds and stacks, for one name, and for one month's need.
+- One key from two hands, on two stacks, with two bodies, after a refusal and after a new token. A second farmer on account 1's token, and paging through the accounts.
+- Query values that are repeated or aren't whole numbers, decimals in several forms, and malformed months.
+- A farm of 500,000 small bales, with 60,000 feedings on record and the longest names. Its plan of 17 MB took under 2 s, even for 12 callers at once.
+- Plans and lists of moves for 1.8 million generated farms, with herds of one head, mixed sizes of bale, nearly spoiled hay and feeders. None panicked. On those, and on 4,000 of up to 1,000 stacks and 10 herds, no list took over 4 s.
+
+Restoring from a backup wasn't tried.
